@@ -1,0 +1,36 @@
+# Notes
+
+## Open questions for the owner
+
+SPEC.md is a short brief. Each question has the answer that the program gives today.
+
+1. **Does one uploader's counter notice speak for everyone who uploaded the file?** Yes. A claim is
+   against the file, so when its wait runs out, the claim ends in every pack.
+2. **Is someone struck for uploading a file that is already under a claim?** Yes, or a second
+   account would escape the strike. An upload on or after the day the claim ended earns none.
+3. **Does winning a file back remove the strike?** The brief names only withdrawal, so by default
+   it doesn't. The policy can say that it does. Strikes never expire with age.
+4. **What does a court filing do after the file has returned?** A suit or a judgment reopens the
+   claim and hides the file again, since showing a file that a court has ruled against is the
+   greater harm. It then strikes those who uploaded the file meanwhile, as a new notice would.
+   A withdrawn claim never reopens.
+5. **Can a pack hold another pack?** No. The archive has to list each file inside a nested bundle as
+   an upload, and to use one hash function throughout, or a claim can't follow the file there.
+
+## Rules that must always hold
+
+1. A file returns only when every claim against it has ended.
+2. Uploading the same file into a new pack, under any name, never escapes a claim.
+3. One notice gives an uploader at most one strike, which a withdrawal removes.
+4. A reply to one claim never changes another.
+5. A claimant gets the whole waiting period, and a file that is before a court stays hidden.
+6. Nothing stays hidden without an open claim: it returns on the day that the report gave, unless a
+   new notice or a court filing comes first.
+
+## Other rules
+
+- A notice may name a file that nobody has uploaded yet. The file is hidden when it arrives.
+- Events on the same day take effect in the order that they are listed.
+- Nothing leaves a pack. A new file under an old name is added beside the old file.
+- A suspended uploader's uploads and counter notices still count. Suspension is only reported, and
+  is lifted when the strikes fall below the limit.
