@@ -1,0 +1,58 @@
+// The archive's complaint policy, and the waiting period that it sets.
+import json { Json }
+import time { Date }
+
+pub type Counting = business_days | calendar_days
+pub type StrikeLimit = Int where it >= 1
+
+pub data Policy {
+  waiting_days: Size,  // How long a claimant has to go to court after a counter notice.
+  counting: Counting,
+  holidays: Set<Date> = Set(),  // These aren't business days. Calendar days include them.
+  strike_limit: StrikeLimit,    // An uploader with this many strikes is suspended.
+}
+
+Policy is Json
+
+fn Policy.counts(self, day: Date) -> Bool {
+  match @counting {
+    :calendar_days => true
+    :business_days => day.weekday() <= 5 and not @holidays.has(day)
+  }
+}
+
+// The number of days after `from`, up to and including `through`, that count toward a wait.
+spec fn Policy.days_counted(self, from: Int, through: Int) -> Int {
+  range_list(from + 1, through + 1).count(number => {
+    if time.DayNumber.of(number) is some(valid) {
+      @counts(Date.from_day_number(valid))
+    } else {
+      false
+    }
+  })
+}
+
+// Returns the day on which a counter notice ends its claim, or none if that's after the year 9999.
+// The wait starts the day after the counter notice, and the claimant has the whole of its last day.
+pub fn Policy.return_day(self, countered: Date) -> Date? {
+  // Exactly the policy's number of days lie between the two dates.
+  claim if result is some(returns) {
+    @days_counted(countered.day_number(), returns.day_number() - 1) == @waiting_days
+  }
+
+  // However days are counted, the claimant never gets fewer.
+  claim if result is some(returns) {
+    returns.day_number() > countered.day_number() + @waiting_days
+  }
+
+  var last_day = countered, days_counted = 0
+  while days_counted < @waiting_days {
+    invariant days_counted == @days_counted(countered.day_number(), last_day.day_number())
+    invariant last_day.day_number() >= countered.day_number() + days_counted
+
+    last_day = try last_day.plus_days(1)
+    if @counts(last_day) { days_counted += 1 }
+  }
+
+  last_day.plus_days(1)
+}
