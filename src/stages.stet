@@ -1,0 +1,67 @@
+// The life of one claim, which is one notice's complaint about one file.
+import time { Date }
+
+pub type Stage =
+  | noticed                      // Nobody has replied.
+  | countered(return_day: Date)  // The claim ends by itself on this day.
+  | in_court
+  | upheld  // A court has ruled for the claimant.
+  | dismissed(on: Date)
+  | withdrawn(on: Date)
+
+// What can happen to a claim after its notice.
+pub type Reply = counter_notice(return_day: Date) | suit | judgment | dismissal | withdrawal
+
+// Returns the first day on which the claim no longer hides its file, if there is one yet.
+pub fn Stage.end_day(self) -> Date? {
+  match self {
+    :noticed | :in_court | :upheld => none
+    :countered(day) | :dismissed(day) | :withdrawn(day) => day
+  }
+}
+
+pub fn Stage.is_open(self, day: Date) -> Bool {
+  claim if self is :noticed | :in_court | :upheld { result }
+  claim if self is :countered(end) | :dismissed(end) | :withdrawn(end) { result == (day < end) }
+
+  end = @end_day() else return true
+  day < end
+}
+
+// Returns the claim's next stage, or none if the reply has no effect at this one.
+pub fn Stage.after(self, reply: Reply, today: Date) -> Stage? {
+  // Only the first counter notice starts a wait, so nobody can move the date or leave court by one.
+  claim if reply is :counter_notice(return_day) {
+    result == if self is :noticed { some(Stage.countered(return_day)) } else { none }
+  }
+
+  // A withdrawal always works, and is final.
+  claim if self is :withdrawn(_) {
+    result is none
+  } else if reply is :withdrawal {
+    result == Stage.withdrawn(today)
+  }
+
+  // Going to court keeps the file hidden, with no end in sight.
+  claim if reply is :suit | :judgment and self is not :withdrawn(_) {
+    (result else self).end_day() is none
+  }
+
+  // A dismissal ends just the claims that are before a court.
+  claim if reply is :dismissal {
+    result == if self is :in_court | :upheld { some(Stage.dismissed(today)) } else { none }
+  }
+
+  match (self, reply) {
+    (:withdrawn(_), _) => none
+    (_, :withdrawal) => :withdrawn(today)
+    (:noticed, :counter_notice(return_day)) => :countered(return_day)
+    (_, :counter_notice(_)) => none
+    (:in_court | :upheld, :suit) => none
+    (_, :suit) => :in_court
+    (:upheld, :judgment) => none
+    (_, :judgment) => :upheld
+    (:in_court | :upheld, :dismissal) => :dismissed(today)
+    (_, :dismissal) => none
+  }
+}
