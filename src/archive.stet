@@ -1,9 +1,9 @@
 // An archive's files, packs and claims, as they stand on one day.
 import time { Date }
-import ./events { Event, Notice, Upload }
-import ./names { Hash, NoticeId, Pack }
+import ./events { CounterNotice, CourtFiling, Event, Hashes, Notice, Upload, Withdrawal }
+import ./names { Hash, NoticeId, Pack, Uploader }
 import ./policy { Policy }
-import ./stages { Stage }
+import ./stages { Reply, Stage }
 
 // Claims are kept by file and never by pack, so a new pack has nothing to copy or to miss.
 pub type Archive {
@@ -13,16 +13,32 @@ pub type Archive {
   pub readonly claims: Map<Hash, Map<NoticeId, Stage>> = Map(),
   // Each pack's files, and the names that they have in it.
   pub readonly packs: Map<Pack, Map<Hash, Set<Text>>> = Map(),
+  // Who has uploaded each file, and when they first did.
+  pub readonly uploaders: Map<Hash, Map<Uploader, Date>> = Map(),
+  pub readonly ignored: List<IgnoredReply> = [],
 }
 
+// A reply that had no effect on one claim. It may still have had one on the others that it named.
+pub data IgnoredReply { date: Date, reply: Reply, notice: NoticeId, hash: Hash, reason: Reason }
+
+pub type Reason = not_an_uploader | not_the_claimant | wrong_stage(Stage)
+
 // Something that can't be true of a real history.
-pub type Mistake = out_of_order(date: Date, today: Date) | repeated_notice(NoticeId)
+pub type Mistake =
+  | out_of_order(date: Date, today: Date)
+  | repeated_notice(NoticeId)
+  | unknown_notice(NoticeId)
+  | file_not_in_notice(NoticeId, Hash)
+  | endless_wait
 
 Mistake is Shown {
   fn text(self) -> Text {
     match self {
       :out_of_order(date, today) => "{date} is out of order, since the history has reached {today}"
       :repeated_notice(id) => "there is already a notice {id}"
+      :unknown_notice(id) => "there is no notice {id}"
+      :file_not_in_notice(id, hash) => "notice {id} doesn't name the file {hash}"
+      :endless_wait => "the waiting period would run past the year 9999"
     }
   }
 }
@@ -46,16 +62,24 @@ pub fn Archive.record(edit self, event: Event) {
 
   if event.date < @today { fail Mistake.out_of_order(event.date, @today) }
   match event.action {
-    :upload(upload) => @add_upload(upload)
+    :upload(upload) => @add_upload(upload, event.date)
     :notice(notice) => @add_notice(notice)
+    :counter_notice(counter) => @add_counter_notice(counter, event.date)
+    :withdrawal(withdrawal) => @add_withdrawal(withdrawal, event.date)
+    :suit(filing) => @add_filing(filing, :suit, event.date)
+    :judgment(filing) => @add_filing(filing, :judgment, event.date)
+    :dismissal(filing) => @add_filing(filing, :dismissal, event.date)
   }
 
   @today = event.date
 }
 
-fn Archive.add_upload(edit self, upload: Upload) {
+fn Archive.add_upload(edit self, upload: Upload, date: Date) {
   edit contents = @packs.get_or_insert(upload.pack, Map())
   contents.get_or_insert(upload.hash, Set()).add(upload.name)
+
+  edit uploaders = @uploaders.get_or_insert(upload.hash, Map())
+  if not uploaders.has(upload.uploader) { uploaders[upload.uploader] = date }
 }
 
 fn Archive.add_notice(edit self, notice: Notice) {
@@ -63,6 +87,79 @@ fn Archive.add_notice(edit self, notice: Notice) {
 
   @notices[notice.id] = notice
   for hash in notice.files { @claims.get_or_insert(hash, Map()).set(notice.id, :noticed) }
+}
+
+fn Archive.add_counter_notice(edit self, counter: CounterNotice, date: Date) {
+  files = @files_in_reply(counter.notice, counter.files)
+  return_day = @policy.return_day(date) else fail Mistake.endless_wait
+  for hash in files {
+    if @has_uploaded(counter.uploader, hash) {
+      @move_claim(counter.notice, hash, :counter_notice, date, effective: return_day)
+    } else {
+      @ignore(counter.notice, hash, :counter_notice, date, :not_an_uploader)
+    }
+  }
+}
+
+fn Archive.add_withdrawal(edit self, withdrawal: Withdrawal, date: Date) {
+  files = @files_in_reply(withdrawal.notice, withdrawal.files)
+  is_claimant = @notices[withdrawal.notice].claimant == withdrawal.claimant
+  for hash in files {
+    if is_claimant {
+      @move_claim(withdrawal.notice, hash, :withdrawal, date, effective: date)
+    } else {
+      @ignore(withdrawal.notice, hash, :withdrawal, date, :not_the_claimant)
+    }
+  }
+}
+
+fn Archive.add_filing(edit self, filing: CourtFiling, reply: Reply, date: Date) {
+  files = @files_in_reply(filing.notice, filing.files)
+  for hash in files {
+    @move_claim(filing.notice, hash, reply, date, effective: date)
+  }
+}
+
+// Returns the files that a reply is about, and fails unless its notice named them all.
+fn Archive.files_in_reply(self, id: NoticeId, listed: Hashes?) -> Hashes {
+  notice = @notices.get(id) else fail Mistake.unknown_notice(id)
+  files = listed else return notice.files
+  for hash in files {
+    if not notice.files.has(hash) { fail Mistake.file_not_in_notice(id, hash) }
+  }
+
+  files
+}
+
+fn Archive.move_claim(
+  edit self,
+  notice: NoticeId,
+  hash: Hash,
+  reply: Reply,
+  date: Date,
+  effective: Date,
+) {
+  stage = @stage(notice, hash) else panic("a notice opens a claim against each of its files")
+  if stage.after(reply, effective) is some(next) {
+    @claims[hash][notice] = next
+  } else {
+    @ignore(notice, hash, reply, date, :wrong_stage(stage))
+  }
+}
+
+fn Archive.ignore(
+  edit self,
+  notice: NoticeId,
+  hash: Hash,
+  reply: Reply,
+  date: Date,
+  reason: Reason,
+) {
+  @ignored.push(IgnoredReply { date, reply, notice, hash, reason })
+}
+
+fn Archive.has_uploaded(self, uploader: Uploader, hash: Hash) -> Bool {
+  @uploaders.get(hash) is some(uploaders) and uploaders.has(uploader)
 }
 
 // Returns none if that notice didn't name that file.

@@ -1,4 +1,6 @@
-import ./samples { march, notice, replayed, upload }
+import ./samples {
+  counter, day, dismissal, judgment, march, notice, replayed, suit, upload, withdrawal,
+}
 
 test "a notice hides the file in every pack that has it, and nothing else" {
   archive = replayed([
@@ -31,6 +33,61 @@ test "a mistake in the history changes nothing" {
   var archive = copy before
   expect archive.record(notice(3, "N1", "bb")) fails :repeated_notice(_)
   expect archive.record(upload(1, "ann", "art", "aa")) fails :out_of_order(_, _)
+  expect archive.record(suit(3, "N2")) fails :unknown_notice(_)
+  expect archive.record(withdrawal(3, "N1", "aa bb")) fails :file_not_in_notice(_, _)
+  last_minute = Event { ..counter(3, "N1", "ann", "aa"), date: day("9999-12-31") }
+  expect archive.record(last_minute) fails :endless_wait
   expect archive.advance_to(march(1)) fails :out_of_order(_, _)
   expect archive == before
+}
+
+// Ann's pack has two files, and one notice names both.
+fn noticed_then(events: List<Event>) -> Archive {
+  replayed(
+    [upload(1, "ann", "art", "aa"), upload(1, "ann", "art", "bb"), notice(1, "N1", "aa bb")]
+      + events
+  )
+}
+
+test "a counter notice restores just its own files, when the wait is over" {
+  var archive = noticed_then([counter(2, "N1", "ann", "aa")])
+  archive.advance_to(march(12))
+  expect archive.is_file_hidden("aa")
+  archive.advance_to(march(13))
+  expect not archive.is_file_hidden("aa")
+  expect archive.is_file_hidden("bb") and archive.is_pack_hidden("art")
+}
+
+test "a file waits for every claim against it" {
+  var archive =
+    noticed_then([notice(1, "N2", "aa"), counter(2, "N2", "ann", "aa"), withdrawal(3, "N1")])
+  expect archive.is_file_hidden("aa") and not archive.is_file_hidden("bb")
+  archive.advance_to(march(13))
+  expect not archive.is_pack_hidden("art")
+}
+
+test "a suit on the last day of the wait holds the file until it's dismissed" {
+  var archive = noticed_then([counter(2, "N1", "ann", "aa bb"), suit(12, "N1", "aa")])
+  archive.advance_to(march(30))
+  expect archive.is_file_hidden("aa") and not archive.is_file_hidden("bb")
+  archive.record(dismissal(30, "N1", "aa"))
+  expect not archive.is_pack_hidden("art")
+}
+
+test "a late suit or judgment hides a restored file again, but not a withdrawn one" {
+  filing = each(suit(20, "N1"), judgment(20, "N1"))
+  archive = noticed_then([counter(2, "N1", "ann", "aa"), withdrawal(3, "N1", "bb"), filing])
+  expect archive.is_file_hidden("aa") and not archive.is_file_hidden("bb")
+  expect archive.ignored.map(reply => reply.reason) == [Reason.wrong_stage(:withdrawn(march(3)))]
+}
+
+test "only an uploader can counter, and only the claimant can withdraw" {
+  archive = noticed_then([
+    upload(1, "bob", "mix", "bb"),
+    counter(2, "N1", "bob", "aa bb"),
+    withdrawal(3, "N1", "aa", claimant: "Label"),
+  ])
+  expect archive.stage("N1", "aa") == Stage.noticed
+  expect archive.stage("N1", "bb") == Stage.countered(march(13))
+  expect archive.ignored.map(reply => reply.reason) == [Reason.not_an_uploader, :not_the_claimant]
 }

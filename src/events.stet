@@ -4,7 +4,14 @@ import ./names { Claimant, Hash, NoticeId, Pack, Uploader }
 
 pub data Event { date: Date, action: Action }
 
-pub type Action = upload(Upload) | notice(Notice)
+pub type Action =
+  | upload(Upload)
+  | notice(Notice)
+  | counter_notice(CounterNotice)
+  | withdrawal(Withdrawal)
+  | suit(CourtFiling)
+  | judgment(CourtFiling)
+  | dismissal(CourtFiling)
 
 pub type Hashes = Set<Hash> where not it.is_empty(), "must name a file"
 
@@ -13,3 +20,10 @@ pub data Upload { uploader: Uploader, pack: Pack, name: Text, hash: Hash }
 
 // Opens a separate claim against each of its files.
 pub data Notice { id: NoticeId, claimant: Claimant, files: Hashes }
+
+// Disputes one notice's claims against some files that the sender uploaded.
+pub data CounterNotice { notice: NoticeId, uploader: Uploader, files: Hashes }
+
+// In these two, leaving out `files` means all of the notice's files.
+pub data Withdrawal { notice: NoticeId, claimant: Claimant, files: Hashes? = none }
+pub data CourtFiling { notice: NoticeId, files: Hashes? = none }

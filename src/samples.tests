@@ -1,7 +1,7 @@
 // Short ways for tests to write their values.
 import time { Date }
 import ./archive { Archive }
-import ./events { Event, Hashes, Notice, Upload }
+import ./events { CounterNotice, CourtFiling, Event, Hashes, Notice, Upload, Withdrawal }
 import ./names { Claimant, Hash, NoticeId, Pack, Uploader }
 import ./policy { Policy }
 
@@ -30,4 +30,33 @@ pub fn upload(on: Int, uploader: Uploader, pack: Pack, hash: Hash, name: Str = "
 
 pub fn notice(on: Int, id: NoticeId, files: Str, claimant: Claimant = "Studio") -> Event {
   Event { date: march(on), action: :notice(Notice { id, claimant, files: hashes(files) }) }
+}
+
+pub fn counter(on: Int, id: NoticeId, uploader: Uploader, files: Str) -> Event {
+  counter_notice = CounterNotice { notice: id, uploader, files: hashes(files) }
+  Event { date: march(on), action: :counter_notice(counter_notice) }
+}
+
+// In the rest, no files means the whole notice.
+fn listed(files: Str) -> Hashes? {
+  if files == "" { none } else { hashes(files) }
+}
+
+pub fn withdrawal(on: Int, id: NoticeId, files: Str = "", claimant: Claimant = "Studio") -> Event {
+  Event {
+    date: march(on),
+    action: :withdrawal(Withdrawal { notice: id, claimant, files: listed(files) }),
+  }
+}
+
+pub fn suit(on: Int, id: NoticeId, files: Str = "") -> Event {
+  Event { date: march(on), action: :suit(CourtFiling { notice: id, files: listed(files) }) }
+}
+
+pub fn judgment(on: Int, id: NoticeId, files: Str = "") -> Event {
+  Event { date: march(on), action: :judgment(CourtFiling { notice: id, files: listed(files) }) }
+}
+
+pub fn dismissal(on: Int, id: NoticeId, files: Str = "") -> Event {
+  Event { date: march(on), action: :dismissal(CourtFiling { notice: id, files: listed(files) }) }
 }

@@ -10,7 +10,7 @@ pub type Stage =
   | withdrawn(on: Date)
 
 // What can happen to a claim after its notice.
-pub type Reply = counter_notice(return_day: Date) | suit | judgment | dismissal | withdrawal
+pub type Reply = counter_notice | suit | judgment | dismissal | withdrawal
 
 // Returns the first day on which the claim no longer hides its file, if there is one yet.
 pub fn Stage.end_day(self) -> Date? {
@@ -28,18 +28,19 @@ pub fn Stage.is_open(self, day: Date) -> Bool {
   day < end
 }
 
-// Returns the claim's next stage, or none if the reply has no effect at this one.
-pub fn Stage.after(self, reply: Reply, today: Date) -> Stage? {
+// Returns the claim's next stage, or none if the reply has no effect at this one. `effective`
+// is the reply's own date, except that a counter notice takes effect on its return day.
+pub fn Stage.after(self, reply: Reply, effective: Date) -> Stage? {
   // Only the first counter notice starts a wait, so nobody can move the date or leave court by one.
-  claim if reply is :counter_notice(return_day) {
-    result == if self is :noticed { some(Stage.countered(return_day)) } else { none }
+  claim if reply is :counter_notice {
+    result == if self is :noticed { some(Stage.countered(effective)) } else { none }
   }
 
   // A withdrawal always works, and is final.
   claim if self is :withdrawn(_) {
     result is none
   } else if reply is :withdrawal {
-    result == Stage.withdrawn(today)
+    result == Stage.withdrawn(effective)
   }
 
   // Going to court keeps the file hidden, with no end in sight.
@@ -49,19 +50,19 @@ pub fn Stage.after(self, reply: Reply, today: Date) -> Stage? {
 
   // A dismissal ends just the claims that are before a court.
   claim if reply is :dismissal {
-    result == if self is :in_court | :upheld { some(Stage.dismissed(today)) } else { none }
+    result == if self is :in_court | :upheld { some(Stage.dismissed(effective)) } else { none }
   }
 
   match (self, reply) {
     (:withdrawn(_), _) => none
-    (_, :withdrawal) => :withdrawn(today)
-    (:noticed, :counter_notice(return_day)) => :countered(return_day)
-    (_, :counter_notice(_)) => none
+    (_, :withdrawal) => :withdrawn(effective)
+    (:noticed, :counter_notice) => :countered(effective)
+    (_, :counter_notice) => none
     (:in_court | :upheld, :suit) => none
     (_, :suit) => :in_court
     (:upheld, :judgment) => none
     (_, :judgment) => :upheld
-    (:in_court | :upheld, :dismissal) => :dismissed(today)
+    (:in_court | :upheld, :dismissal) => :dismissed(effective)
     (_, :dismissal) => none
   }
 }

@@ -11,9 +11,9 @@ test "a claim with no reply, or one before a court, never ends by itself" {
 }
 
 test "a second counter notice doesn't move the date" {
-  (today, first, second) = (day("2026-03-02"), day("2026-03-17"), day("2026-03-20"))
-  expect Stage.noticed.after(:counter_notice(first), today) == Stage.countered(first)
-  expect Stage.countered(first).after(:counter_notice(second), today) is none
+  (first, second) = (day("2026-03-17"), day("2026-03-20"))
+  expect Stage.noticed.after(:counter_notice, first) == Stage.countered(first)
+  expect Stage.countered(first).after(:counter_notice, second) is none
 }
 
 test "a suit holds the claim, even one that has ended without a withdrawal" {
@@ -27,8 +27,7 @@ test "a suit holds the claim, even one that has ended without a withdrawal" {
 test "a judgment stands until it's overturned or the claim is withdrawn" {
   today = day("2026-04-01")
   expect Stage.in_court.after(:judgment, today) == Stage.upheld
-  expect Stage.upheld.after(each(Reply.suit, Reply.judgment, Reply.counter_notice(today)), today)
-    is none
+  expect Stage.upheld.after(each(Reply.suit, Reply.judgment, Reply.counter_notice), today) is none
   expect Stage.upheld.after(:dismissal, today) == Stage.dismissed(today)
   expect Stage.upheld.after(:withdrawal, today) == Stage.withdrawn(today)
 }
