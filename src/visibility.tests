@@ -1,0 +1,28 @@
+import ./samples { counter, march, notice, replayed, suit, upload, withdrawal }
+
+test "a file returns with its last claim, and a pack with its last file" {
+  var archive = replayed([
+    upload(1, "ann", "art", "aa"),
+    upload(1, "ann", "art", "bb"),
+    notice(1, "N1", "aa bb"),
+    notice(1, "N2", "aa"),
+    counter(2, "N1", "ann", "aa bb"),
+  ])
+  expect of_file(archive, "aa") == :hidden_indefinitely
+  expect of_file(archive, "bb") == :hidden_until(march(13))
+  expect of_pack(archive, "art") == :hidden_indefinitely
+
+  archive.record(counter(5, "N2", "ann", "aa"))
+  expect of_file(archive, "aa") == :hidden_until(march(16))
+  expect of_pack(archive, "art") == :hidden_until(march(16))
+
+  archive.record(withdrawal(6, "N2"))
+  expect of_pack(archive, "art") == :hidden_until(march(13))
+
+  archive.advance_to(march(13))
+  expect of_pack(archive, "art") == :shown
+
+  archive.record(suit(13, "N1", "bb"))
+  expect of_file(archive, "aa") == :shown
+  expect of_pack(archive, "art") == :hidden_indefinitely
+}
