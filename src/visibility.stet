@@ -6,6 +6,10 @@ import ./stages { Stage }
 
 pub type Visibility = shown | hidden_until(Date) | hidden_indefinitely
 
+pub fn Visibility.return_day(self) -> Date? {
+  if self is :hidden_until(day) { day } else { none }
+}
+
 // Returns whichever of the two lasts longer.
 fn Visibility.longer(self, other: Visibility) -> Visibility {
   match (self, other) {
