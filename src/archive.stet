@@ -121,11 +121,11 @@ fn Archive.add_filing(edit self, filing: CourtFiling, reply: Reply, date: Date) 
 }
 
 // Returns the files that a reply is about, and fails unless its notice named them all.
-fn Archive.files_in_reply(self, id: NoticeId, listed: Hashes?) -> Hashes {
+fn Archive.files_in_reply(self, id: NoticeId, listed: Hashes?) -> Set<Hash> {
   notice = @notices.get(id) else fail Mistake.unknown_notice(id)
-  files = listed else return notice.files
+  files = Set.of(listed else notice.files)
   for hash in files {
-    if not notice.files.has(hash) { fail Mistake.file_not_in_notice(id, hash) }
+    if @stage(id, hash) is none { fail Mistake.file_not_in_notice(id, hash) }
   }
 
   files

@@ -1,4 +1,5 @@
 // The entries of an archive's history.
+import json { Json }
 import time { Date }
 import ./names { Claimant, Hash, NoticeId, Pack, Uploader }
 
@@ -13,7 +14,10 @@ pub type Action =
   | judgment(CourtFiling)
   | dismissal(CourtFiling)
 
-pub type Hashes = Set<Hash> where not it.is_empty(), "must name a file"
+pub Action is Json { tag = :member("type") }
+
+// A file may be listed twice, as when a complaint gives two links to it. It counts once.
+pub type Hashes = List<Hash> where not it.is_empty(), "must name a file"
 
 // Puts one file in one pack. The first upload to a pack creates it.
 pub data Upload { uploader: Uploader, pack: Pack, name: Text, hash: Hash }
@@ -27,3 +31,7 @@ pub data CounterNotice { notice: NoticeId, uploader: Uploader, files: Hashes }
 // In these two, leaving out `files` means all of the notice's files.
 pub data Withdrawal { notice: NoticeId, claimant: Claimant, files: Hashes? = none }
 pub data CourtFiling { notice: NoticeId, files: Hashes? = none }
+
+// A null is more likely a slip than a way to say "all".
+Withdrawal is Json { null_is_none = false }
+CourtFiling is Json { null_is_none = false }

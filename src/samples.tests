@@ -22,7 +22,7 @@ pub fn replayed(events: [Event], policy: Policy = ten_days()) -> Archive {
 }
 
 // The hashes are separated by spaces.
-fn hashes(files: Str) -> Hashes { Set.of(files.words().map(word => Hash(word))) }
+fn hashes(files: Str) -> Hashes { files.words().map(word => Hash(word)) }
 
 pub fn upload(on: Int, uploader: Uploader, pack: Pack, hash: Hash, name: Str = "file") -> Event {
   Event { date: march(on), action: :upload(Upload { uploader, pack, name, hash }) }

@@ -1,0 +1,66 @@
+import ./samples {
+  counter, dismissal, judgment, march, notice, replayed, suit, ten_days, upload, withdrawal,
+}
+
+const uploaded =
+  `{"date":"2026-03-01","type":"upload","uploader":"ann","pack":"art","name":"file","hash":"AA"}`
+
+const noticed = `{"date":"2026-03-02","type":"notice","id":"N1","claimant":"Studio","files":["aa"]}`
+
+fn read_back(fields: Str) -> Event { parse(`{"date":"2026-03-03",` + fields + "}") }
+
+fn problem(lines: [Str]) -> Text {
+  _ = report_on(march(1), ten_days(), lines.join("\n")) catch e { return "{e}" }
+  "none"
+}
+
+test "each kind of event is read" {
+  expect parse(uploaded) == upload(1, "ann", "art", "aa")
+  expect parse(noticed) == notice(2, "N1", "aa")
+  expect read_back(`"type":"counter_notice","notice":"N1","uploader":"ann","files":["aa","bB"]`)
+    == counter(3, "N1", "ann", "aa bb")
+  expect read_back(`"type":"withdrawal","notice":"N1","claimant":"Studio"`) == withdrawal(3, "N1")
+  expect read_back(`"type":"suit","notice":"N1","files":["aa"]`) == suit(3, "N1", "aa")
+  expect read_back(`"type":"judgment","notice":"N1"`) == judgment(3, "N1")
+  expect read_back(`"type":"dismissal","notice":"N1"`) == dismissal(3, "N1")
+}
+
+test "a notice that lists a file twice makes one claim" {
+  twice = read_back(`"type":"notice","id":"N1","claimant":"Studio","files":["aa","AA"]`)
+  expect replayed([twice]).claims == replayed([notice(3, "N1", "aa")]).claims
+  expect replayed([twice, suit(4, "N1"), dismissal(5, "N1", "aa aa")]).ignored.is_empty()
+}
+
+test "a slip in the files never withdraws the whole notice" {
+  files =
+    each(`"file":["aa"]`, `"files":[]`, `"files":null`, `"files":"aa"`, `"files":["logo.png"]`)
+  expect read_back(
+    `"type":"withdrawal","notice":"N1","claimant":"Studio",` + files
+  ) fails json.Error { .. }
+}
+
+test "a report covers its own day, and none after it" {
+  history = "{uploaded}\r\n\r\n{noticed}\r\n"
+  expect report_on(march(1), ten_days(), history).shown_packs.size == 1
+  expect report_on(march(each(2, 31)), ten_days(), history).hidden_packs.size == 1
+  expect report_on(march(9), ten_days(), "").date == march(9)
+}
+
+test "a mistake is reported with its line, even after the report's day" {
+  expect problem([uploaded, "", noticed, noticed]) == "line 4: there is already a notice N1"
+  expect problem([noticed, uploaded])
+    == "line 2: 2026-03-01 is out of order, since the history has reached 2026-03-02"
+  expect problem([uploaded.replace("AA", "logo")])
+    == `line 1: "hash": must be a hash in hexadecimal digits`
+  expect problem([uploaded.replace("ann", " ")]) == `line 1: "uploader": can't be blank`
+}
+
+test "a damaged history is read or refused, without a panic" (position: u16, new_byte: u8?) {
+  var history = copy "{uploaded}\n{noticed}".bytes
+  index = Int(position) % history.size
+  if new_byte is some(byte) { history[index] = byte } else { history.truncate(index) }
+  _ = report_on(march(1), ten_days(), history) catch e {
+    expect 1 <= e.number <= 2
+    return
+  }
+}
