@@ -28,7 +28,7 @@ type Model {
   claims: List<ModelClaim> = [],
 }
 
-const holiday = 4
+const holiday = 11
 const people: List<Uploader> = ["ann", "bob", "cat"]
 const packs: List<Pack> = ["art", "mix", "patches"]
 const hashes: List<Hash> = ["aa", "bb", "cc"]
