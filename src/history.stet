@@ -30,7 +30,11 @@ pub fn report_on(day: Date, take policy: Policy, history: [u8]) -> Report fails 
     number += 1
     if line.trim().is_empty() { continue }
 
-    event = parse(line) catch e { fail BadLine { number, problem: "{e}" } }
+    // The JSON reader sees one line at a time, so any line number that it gives is wrong.
+    event = parse(line) catch e {
+      fail BadLine { number, problem: "{e}".trim_prefix("line 1: ") }
+    }
+
     if report is none and event.date > day { report = report_at_end_of(day, edit archive) }
     archive.record(event) catch e { fail BadLine { number, problem: "{e}" } }
   }

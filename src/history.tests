@@ -52,6 +52,8 @@ test "a mistake is reported with its line, even after the report's day" {
     == "line 2: 2026-03-01 is out of order, since the history has reached 2026-03-02"
   expect problem([uploaded.replace("AA", "logo")])
     == `line 1: "hash": must be a hash in hexadecimal digits`
+  expect problem([uploaded, noticed.replace("files", "file")])
+    == "line 2: file isn't allowed here. Did you mean files?"
   expect problem([uploaded.replace("ann", " ")]) == `line 1: "uploader": can't be blank`
 }
 

@@ -13,7 +13,7 @@ pub data Policy {
   restoration_removes_strike: Bool = false,  // Whether a finished wait or a dismissal does.
 }
 
-Policy is Json
+pub Policy is Json
 
 fn Policy.counts(self, day: Date) -> Bool {
   match @counting {

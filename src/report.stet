@@ -1,4 +1,5 @@
 // What is hidden, why, when it may return, and each uploader's standing.
+import json { Json }
 import time { Date }
 import ./archive { Archive, IgnoredReply }
 import ./names { Claimant, Hash, NoticeId, Pack, Uploader }
@@ -16,6 +17,8 @@ pub data Report {
   uploaders: List<Standing>,
   ignored_replies: List<IgnoredReply>,
 }
+
+pub Report is Json
 
 // There's no return day while any claim is waiting for a reply or is before a court.
 pub data HiddenFile {
