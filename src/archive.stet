@@ -17,6 +17,10 @@ pub type Archive {
   pub readonly uploaders: Map<Hash, Map<Uploader, Date>> = Map(),
   pub readonly ignored: List<IgnoredReply> = [],
 }
+  // There is one claim for each file of each notice. None is lost, and none comes from nowhere.
+  claim every id: NoticeId, hash: Hash {
+    (@stage(id, hash) is not none) == (@notices.get(id) is some(notice) and notice.files.has(hash))
+  }
 
 // A reply that had no effect on one claim. It may still have had one on the others that it named.
 pub data IgnoredReply { date: Date, reply: Reply, notice: NoticeId, hash: Hash, reason: Reason }
@@ -58,7 +62,28 @@ pub fn Archive.advance_to(edit self, date: Date) {
 
 // Advances to the event's date, and applies it.
 pub fn Archive.record(edit self, event: Event) {
-  claim if fails { identical(self, old self) }
+  claim if fails { identical(self, old self) } else { @today == event.date }
+
+  // An event touches no claim but those that it names.
+  claim every id: NoticeId, hash: Hash {
+    if not event.action.is_about(id, hash) { @stage(id, hash) == (old self).stage(id, hash) }
+  }
+
+  // No file leaves a pack, and an upload always reaches its own.
+  claim every pack: Pack, hash: Hash {
+    if (old self).holds(pack, hash) { @holds(pack, hash) }
+  }
+
+  claim if event.action is :upload(upload) and event.date >= old @today {
+    succeeds and @holds(upload.pack, upload.hash) and @has_uploaded(upload.uploader, upload.hash)
+  }
+
+  // A new notice always opens a claim against each of its files.
+  claim if event.action is :notice(notice)
+      and event.date >= old @today
+      and not (old @notices).has(notice.id) {
+    succeeds and every hash in notice.files { @stage(notice.id, hash) == Stage.noticed }
+  }
 
   if event.date < @today { fail Mistake.out_of_order(event.date, @today) }
   match event.action {
@@ -86,7 +111,18 @@ fn Archive.add_notice(edit self, notice: Notice) {
   if @notices.has(notice.id) { fail Mistake.repeated_notice(notice.id) }
 
   @notices[notice.id] = notice
-  for hash in notice.files { @claims.get_or_insert(hash, Map()).set(notice.id, :noticed) }
+  for at, hash in notice.files {
+    invariant every id: NoticeId, file: Hash {
+      @stage(id, file)
+        == if id == notice.id and notice.files[..at].has(file) {
+          some(Stage.noticed)
+        } else {
+          (old self).stage(id, file)
+        }
+    }
+
+    @claims.get_or_insert(hash, Map()).set(notice.id, :noticed)
+  }
 }
 
 fn Archive.add_counter_notice(edit self, counter: CounterNotice, date: Date) {
@@ -162,18 +198,26 @@ fn Archive.has_uploaded(self, uploader: Uploader, hash: Hash) -> Bool {
   @uploaders.get(hash) is some(uploaders) and uploaders.has(uploader)
 }
 
+pub spec fn Archive.holds(self, pack: Pack, hash: Hash) -> Bool {
+  @packs.get(pack) is some(contents) and contents.has(hash)
+}
+
 // Returns none if that notice didn't name that file.
 pub fn Archive.stage(self, notice: NoticeId, hash: Hash) -> Stage? {
   (try @claims.get(hash)).get(notice)
 }
 
 pub fn Archive.is_file_hidden(self, hash: Hash) -> Bool {
+  claim result == any id: NoticeId { @stage(id, hash) is some(stage) and stage.is_open(@today) }
+
   claims = @claims.get(hash) else return false
   claims.any((_, stage) => stage.is_open(@today))
 }
 
 // A pack is one download, so a single hidden file hides all of it.
 pub fn Archive.is_pack_hidden(self, pack: Pack) -> Bool {
+  claim result == any hash: Hash { @holds(pack, hash) and @is_file_hidden(hash) }
+
   contents = @packs.get(pack) else return false
   contents.any((hash, _) => @is_file_hidden(hash))
 }

@@ -35,3 +35,19 @@ pub data CourtFiling { notice: NoticeId, files: Hashes? = none }
 // A null is more likely a slip than a way to say "all".
 Withdrawal is Json { null_is_none = false }
 CourtFiling is Json { null_is_none = false }
+
+// Says whether an event names the claim that one notice makes against one file.
+pub spec fn Action.is_about(self, id: NoticeId, hash: Hash) -> Bool {
+  match self {
+    :upload(_) => false
+    :notice(notice) => notice.id == id and notice.files.has(hash)
+    :counter_notice(counter) => counter.notice == id and counter.files.has(hash)
+    :withdrawal(withdrawal) => withdrawal.notice == id and covers(withdrawal.files, hash)
+    :suit(filing) | :judgment(filing) | :dismissal(filing) =>
+      filing.notice == id and covers(filing.files, hash)
+  }
+}
+
+pub spec fn covers(files: Hashes?, hash: Hash) -> Bool {
+  if files is some(listed) { listed.has(hash) } else { true }
+}
