@@ -1,6 +1,6 @@
 // An archive's files, packs and claims, as they stand on one day.
 import time { Date }
-import ./events { CounterNotice, CourtFiling, Event, Hashes, Notice, Upload, Withdrawal }
+import ./events { Action, Event, Hashes, Notice, Upload, Withdrawal }
 import ./names { Hash, NoticeId, Pack, Uploader }
 import ./policy { Policy }
 import ./stages { Reply, Stage }
@@ -85,18 +85,61 @@ pub fn Archive.record(edit self, event: Event) {
     succeeds and every hash in notice.files { @stage(notice.id, hash) == Stage.noticed }
   }
 
+  // A reply from the right sender moves each claim that it names, and one from anyone else doesn't.
+  claim if succeeds {
+    every id: NoticeId, hash: Hash {
+      if event.action.is_about(id, hash) and (old self).stage(id, hash) is some(stage) {
+        @stage(id, hash) == ((old self).next_stage(stage, event, hash) else stage)
+      }
+    }
+  }
+
+  // The claimant can always withdraw a whole notice, and that leaves none of its claims standing.
+  claim if event.action is :withdrawal(withdrawal)
+      and withdrawal.files is none
+      and event.date >= old @today
+      and (old self).is_claimant(withdrawal) {
+    succeeds and every hash: Hash {
+      @stage(withdrawal.notice, hash) is none | some(:withdrawn(_))
+    }
+  }
+
   if event.date < @today { fail Mistake.out_of_order(event.date, @today) }
   match event.action {
     :upload(upload) => @add_upload(upload, event.date)
     :notice(notice) => @add_notice(notice)
-    :counter_notice(counter) => @add_counter_notice(counter, event.date)
-    :withdrawal(withdrawal) => @add_withdrawal(withdrawal, event.date)
-    :suit(filing) => @add_filing(filing, :suit, event.date)
-    :judgment(filing) => @add_filing(filing, :judgment, event.date)
-    :dismissal(filing) => @add_filing(filing, :dismissal, event.date)
+    :counter_notice(counter) => @add_reply(event, :counter_notice, counter.notice, counter.files)
+    :withdrawal(withdrawal) => @add_reply(event, :withdrawal, withdrawal.notice, withdrawal.files)
+    :suit(filing) => @add_reply(event, :suit, filing.notice, filing.files)
+    :judgment(filing) => @add_reply(event, :judgment, filing.notice, filing.files)
+    :dismissal(filing) => @add_reply(event, :dismissal, filing.notice, filing.files)
   }
 
   @today = event.date
+}
+
+// What an event does to a claim that it names, or none if it should do nothing.
+spec fn Archive.next_stage(self, stage: Stage, event: Event, hash: Hash) -> Stage? {
+  match event.action {
+    :upload(_) | :notice(_) => none
+    :counter_notice(counter) => if @has_uploaded(counter.uploader, hash) {
+      stage.after(:counter_notice, try @policy.return_day(event.date))
+    } else {
+      none
+    }
+    :withdrawal(withdrawal) => if @is_claimant(withdrawal) {
+      stage.after(:withdrawal, event.date)
+    } else {
+      none
+    }
+    :suit(_) => stage.after(:suit, event.date)
+    :judgment(_) => stage.after(:judgment, event.date)
+    :dismissal(_) => stage.after(:dismissal, event.date)
+  }
+}
+
+spec fn Archive.is_claimant(self, withdrawal: Withdrawal) -> Bool {
+  @notices.get(withdrawal.notice) is some(notice) and notice.claimant == withdrawal.claimant
 }
 
 fn Archive.add_upload(edit self, upload: Upload, date: Date) {
@@ -125,34 +168,48 @@ fn Archive.add_notice(edit self, notice: Notice) {
   }
 }
 
-fn Archive.add_counter_notice(edit self, counter: CounterNotice, date: Date) {
-  files = @files_in_reply(counter.notice, counter.files)
-  return_day = @policy.return_day(date) else fail Mistake.endless_wait
+fn Archive.add_reply(edit self, event: Event, reply: Reply, notice: NoticeId, listed: Hashes?) {
+  files = @files_in_reply(notice, listed)
+  effective = if reply is :counter_notice {
+    @policy.return_day(event.date) else fail Mistake.endless_wait
+  } else {
+    event.date
+  }
+
   for hash in files {
-    if @has_uploaded(counter.uploader, hash) {
-      @move_claim(counter.notice, hash, :counter_notice, date, effective: return_day)
+    invariant every id: NoticeId, file: Hash {
+      if id == notice
+          and files.has(file)
+          and not _rest.has(file)
+          and (old self).stage(id, file) is some(was) {
+        @stage(id, file)
+          == if (old self).objection_to_sender(event.action, file) is none {
+            was.after(reply, effective) else was
+          } else {
+            was
+          }
+      } else {
+        @stage(id, file) == (old self).stage(id, file)
+      }
+    }
+
+    stage = @stage(notice, hash) else panic("a notice opens a claim against each of its files")
+    objection = @objection_to_sender(event.action, hash)
+    if objection is none and stage.after(reply, effective) is some(next) {
+      @claims[hash][notice] = next
     } else {
-      @ignore(counter.notice, hash, :counter_notice, date, :not_an_uploader)
+      reason = objection else :wrong_stage(stage)
+      @ignored.push(IgnoredReply { date: event.date, reply, notice, hash, reason })
     }
   }
 }
 
-fn Archive.add_withdrawal(edit self, withdrawal: Withdrawal, date: Date) {
-  files = @files_in_reply(withdrawal.notice, withdrawal.files)
-  is_claimant = @notices[withdrawal.notice].claimant == withdrawal.claimant
-  for hash in files {
-    if is_claimant {
-      @move_claim(withdrawal.notice, hash, :withdrawal, date, effective: date)
-    } else {
-      @ignore(withdrawal.notice, hash, :withdrawal, date, :not_the_claimant)
-    }
-  }
-}
-
-fn Archive.add_filing(edit self, filing: CourtFiling, reply: Reply, date: Date) {
-  files = @files_in_reply(filing.notice, filing.files)
-  for hash in files {
-    @move_claim(filing.notice, hash, reply, date, effective: date)
+fn Archive.objection_to_sender(self, action: Action, hash: Hash) -> Reason? {
+  match action {
+    :counter_notice(counter) if not @has_uploaded(counter.uploader, hash) => :not_an_uploader
+    :withdrawal(withdrawal) if withdrawal.claimant != @notices[withdrawal.notice].claimant =>
+      :not_the_claimant
+    else => none
   }
 }
 
@@ -165,33 +222,6 @@ fn Archive.files_in_reply(self, id: NoticeId, listed: Hashes?) -> Set<Hash> {
   }
 
   files
-}
-
-fn Archive.move_claim(
-  edit self,
-  notice: NoticeId,
-  hash: Hash,
-  reply: Reply,
-  date: Date,
-  effective: Date,
-) {
-  stage = @stage(notice, hash) else panic("a notice opens a claim against each of its files")
-  if stage.after(reply, effective) is some(next) {
-    @claims[hash][notice] = next
-  } else {
-    @ignore(notice, hash, reply, date, :wrong_stage(stage))
-  }
-}
-
-fn Archive.ignore(
-  edit self,
-  notice: NoticeId,
-  hash: Hash,
-  reply: Reply,
-  date: Date,
-  reason: Reason,
-) {
-  @ignored.push(IgnoredReply { date, reply, notice, hash, reason })
 }
 
 fn Archive.has_uploaded(self, uploader: Uploader, hash: Hash) -> Bool {
