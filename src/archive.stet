@@ -104,6 +104,13 @@ pub fn Archive.record(edit self, event: Event) {
     }
   }
 
+  // Nothing that an uploader can do, even a counter notice, puts a hidden file back on the spot.
+  claim if event.action is :upload(_) | :counter_notice(_) {
+    every hash: Hash {
+      if (old self).is_claimed_on(hash, event.date) { @is_claimed_on(hash, event.date) }
+    }
+  }
+
   if event.date < @today { fail Mistake.out_of_order(event.date, @today) }
   match event.action {
     :upload(upload) => @add_upload(upload, event.date)
@@ -237,8 +244,12 @@ pub fn Archive.stage(self, notice: NoticeId, hash: Hash) -> Stage? {
   (try @claims.get(hash)).get(notice)
 }
 
+pub spec fn Archive.is_claimed_on(self, hash: Hash, day: Date) -> Bool {
+  any id: NoticeId { @stage(id, hash) is some(stage) and stage.is_open(day) }
+}
+
 pub fn Archive.is_file_hidden(self, hash: Hash) -> Bool {
-  claim result == any id: NoticeId { @stage(id, hash) is some(stage) and stage.is_open(@today) }
+  claim result == @is_claimed_on(hash, @today)
 
   claims = @claims.get(hash) else return false
   claims.any((_, stage) => stage.is_open(@today))

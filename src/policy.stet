@@ -37,14 +37,14 @@ spec fn Policy.days_counted(self, from: Int, through: Int) -> Int {
 // The wait starts the day after the counter notice, and the claimant has the whole of its last day.
 pub fn Policy.return_day(self, countered: Date) -> Date? {
   // Exactly the policy's number of days lie between the two dates.
-  claim if result is some(returns) {
-    @days_counted(countered.day_number(), returns.day_number() - 1) == @waiting_days
+  claim if result is some(end) {
+    @days_counted(countered.day_number(), end.day_number() - 1) == @waiting_days
   }
 
   // However days are counted, the claimant never gets fewer.
-  claim if result is some(returns) {
-    returns.day_number() > countered.day_number() + @waiting_days
-  }
+  claim if result is some(end) { end.day_number() > countered.day_number() + @waiting_days }
+
+  claim if result is some(end) { countered < end }
 
   var last_day = countered, days_counted = 0
   while days_counted < @waiting_days {

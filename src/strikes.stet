@@ -2,25 +2,72 @@
 // withdrawal has nothing to undo.
 import time { Date }
 import ./archive { Archive }
-import ./names { NoticeId, Uploader }
+import ./names { Hash, NoticeId, Uploader }
 import ./policy { Policy }
 import ./stages { Stage }
 
 // Says whether a claim counts against someone who first uploaded its file on `uploaded`.
 fn earns_strike(policy: Policy, stage: Stage, uploaded: Date, today: Date) -> Bool {
+  claim if stage is :withdrawn(_) { not result } else if stage.is_open(today) { result }
+
   if stage is :withdrawn(_) { return false }
   if stage.is_open(today) { return true }
 
   not policy.restoration_removes_strike and stage.is_open(uploaded)
 }
 
+spec fn is_struck_over(archive: Archive, uploader: Uploader, notice: NoticeId, hash: Hash) -> Bool {
+  archive.stage(notice, hash) is some(stage)
+    and archive.uploaders.get(hash) is some(uploaders)
+    and uploaders.get(uploader) is some(uploaded)
+    and earns_strike(archive.policy, stage, uploaded, archive.today)
+}
+
+spec fn lists(strikes: Map<Uploader, Set<NoticeId>>, uploader: Uploader, notice: NoticeId) -> Bool {
+  strikes.get(uploader) is some(notices) and notices.has(notice)
+}
+
 // Returns the notices that count against each uploader. One with no strikes is left out.
 pub fn by_uploader(archive: Archive) -> Map<Uploader, Set<NoticeId>> {
+  claim every uploader: Uploader, notice: NoticeId {
+    lists(result, uploader, notice)
+      == any hash: Hash { is_struck_over(archive, uploader, notice, hash) }
+  }
+
+  // Nobody carries a strike from a notice that has been withdrawn.
+  claim every uploader: Uploader, notice: NoticeId {
+    if lists(result, uploader, notice) {
+      any hash: Hash {
+        archive.stage(notice, hash) is some(stage) and stage is not :withdrawn(_)
+      }
+    }
+  }
+
   var strikes = Map<Uploader, Set<NoticeId>>()
   for hash, uploaders in archive.uploaders {
+    invariant every who: Uploader, id: NoticeId {
+      lists(strikes, who, id) == any seen: Hash {
+        not _rest.has(seen) and is_struck_over(archive, who, id, seen)
+      }
+    }
+
     claims = archive.claims.get(hash) else continue
+    spec before_file = strikes
     for notice, stage in claims {
+      invariant every who: Uploader, id: NoticeId {
+        lists(strikes, who, id)
+          == (lists(before_file, who, id)
+            or (not _rest.has(id) and is_struck_over(archive, who, id, hash)))
+      }
+
+      spec before_claim = strikes
       for uploader, uploaded in uploaders {
+        invariant every who: Uploader, id: NoticeId {
+          lists(strikes, who, id)
+            == (lists(before_claim, who, id)
+              or (id == notice and not _rest.has(who) and is_struck_over(archive, who, id, hash)))
+        }
+
         if earns_strike(archive.policy, stage, uploaded, archive.today) {
           strikes.get_or_insert(uploader, Set()).add(notice)
         }
