@@ -37,6 +37,21 @@ pub data Standing { uploader: Uploader, status: Status, strikes: List<NoticeId> 
 pub type Status = clear | warned | suspended
 
 pub fn Report.of(archive: Archive) -> Report {
+  claim every hash: Hash {
+    result.hidden_files.any(file => file.hash == hash) == archive.is_claimed_on(hash, archive.today)
+  }
+
+  claim every pack: Pack {
+    result.hidden_packs.any(hidden => hidden.pack == pack) == archive.is_pack_hidden(pack)
+  }
+
+  // No pack is offered for download with a file that anyone has an open claim against.
+  claim every pack in result.shown_packs {
+    every hash: Hash {
+      if archive.holds(pack, hash) { not archive.is_claimed_on(hash, archive.today) }
+    }
+  }
+
   Report {
     date: archive.today,
     hidden_files: hidden_files(archive),
@@ -77,6 +92,11 @@ fn open_claims(archive: Archive, hash: Hash) -> List<OpenClaim> {
 }
 
 fn hidden_packs(archive: Archive) -> List<HiddenPack> {
+  claim every pack: Pack {
+    result.any(hidden => hidden.pack == pack)
+      == (archive.packs.has(pack) and archive.is_pack_hidden(pack))
+  }
+
   archive.packs.keys().filter(pack => archive.is_pack_hidden(pack)).map(pack => HiddenPack {
     pack,
     return_day: visibility.of_pack(archive, pack).return_day(),
