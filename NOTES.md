@@ -34,3 +34,7 @@ SPEC.md is a short brief. Each question has the answer that the program gives to
 - Nothing leaves a pack. A new file under an old name is added beside the old file.
 - A suspended uploader's uploads and counter notices still count. Suspension is only reported, and
   is lifted when the strikes fall below the limit.
+- The names of notices, packs, uploaders and claimants can't be blank, and are compared exactly.
+- A file or a pack that the history never mentions isn't hidden.
+- A counter notice whose wait would run past the year 9999 is a mistake in the history.
+- The text report prints control characters in names as U+FFFD. The JSON report keeps them.
