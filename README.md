@@ -73,8 +73,8 @@ For single answers there are `archive.is_file_hidden`, `archive.is_pack_hidden`,
 - A file is hidden exactly when a claim against it is open, and a pack exactly when it holds such a
   file. The report's lists of hidden files and packs are exactly those, and no pack that it lists as
   shown has such a file.
-- A new notice opens a claim against each of its files. An upload always reaches its pack, and
-  changes no claim.
+- Given dates in order, a new notice always opens a claim against each of its files, and an upload
+  always reaches its pack. An upload changes no claim.
 - An event changes no claim but those that it names, and a refused event changes nothing.
 - Only an uploader of the file can start a wait, and only once for each claim. Only the claimant can
   withdraw. A suit or a judgment leaves a claim open with no end date, unless it was withdrawn.
