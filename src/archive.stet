@@ -48,6 +48,13 @@ Mistake is Shown {
 }
 
 pub fn Archive.new(take policy: Policy) -> Archive {
+  claim identical(result.policy, old policy)
+  claim result.notices.is_empty() and result.claims.is_empty() and result.ignored.is_empty()
+  claim result.packs.is_empty() and result.uploaders.is_empty()
+
+  // No history starts too early for it.
+  claim every day: Date { result.today <= day }
+
   Archive { policy, today: Date { year: 0, month: 1, day: 1 } }
 }
 
@@ -63,6 +70,7 @@ pub fn Archive.advance_to(edit self, date: Date) {
 // Advances to the event's date, and applies it.
 pub fn Archive.record(edit self, event: Event) {
   claim if fails { identical(self, old self) } else { @today == event.date }
+  claim identical(@policy, old @policy)
 
   // An event touches no claim but those that it names.
   claim every id: NoticeId, hash: Hash {
@@ -76,6 +84,54 @@ pub fn Archive.record(edit self, event: Event) {
 
   claim if event.action is :upload(upload) and event.date >= old @today {
     succeeds and @holds(upload.pack, upload.hash) and @has_uploaded(upload.uploader, upload.hash)
+  }
+
+  // Only an upload changes the packs or the uploaders, and only a notice adds to the notices.
+  claim if event.action is not :upload(_) {
+    identical(@packs, old @packs) and identical(@uploaders, old @uploaders)
+  }
+
+  claim if event.action is not :notice(_) { identical(@notices, old @notices) }
+
+  // An upload adds its pack, its file and its name, and nothing else.
+  claim if succeeds and event.action is :upload(upload) {
+    every pack: Pack {
+      @packs.has(pack) == ((old @packs).has(pack) or pack == upload.pack)
+    }
+  }
+
+  claim if succeeds and event.action is :upload(upload) {
+    every pack: Pack, hash: Hash {
+      @holds(pack, hash)
+        == ((old self).holds(pack, hash) or (pack == upload.pack and hash == upload.hash))
+    }
+  }
+
+  claim if succeeds and event.action is :upload(upload) {
+    every pack: Pack, hash: Hash, name: Text {
+      @holds_as(pack, hash, name)
+        == ((old self).holds_as(pack, hash, name)
+          or (pack == upload.pack and hash == upload.hash and name == upload.name))
+    }
+  }
+
+  // It makes just its sender an uploader of just its file, and keeps the day of their first upload.
+  claim if succeeds and event.action is :upload(upload) {
+    every uploader: Uploader, hash: Hash {
+      @first_upload(uploader, hash)
+        == if uploader == upload.uploader and hash == upload.hash {
+          some((old self).first_upload(uploader, hash) else event.date)
+        } else {
+          (old self).first_upload(uploader, hash)
+        }
+    }
+  }
+
+  // A notice is kept as it was sent, and replaces no other.
+  claim if succeeds and event.action is :notice(notice) {
+    not (old @notices).has(notice.id) and every id: NoticeId {
+      @notices.get(id) == if id == notice.id { some(notice) } else { (old @notices).get(id) }
+    }
   }
 
   // A new notice always opens a claim against each of its files.
@@ -232,11 +288,22 @@ fn Archive.files_in_reply(self, id: NoticeId, listed: Hashes?) -> Set<Hash> {
 }
 
 fn Archive.has_uploaded(self, uploader: Uploader, hash: Hash) -> Bool {
+  claim result == (@first_upload(uploader, hash) is not none)
+
   @uploaders.get(hash) is some(uploaders) and uploaders.has(uploader)
+}
+
+// The day on which someone first uploaded a file, or none if they never have.
+pub spec fn Archive.first_upload(self, uploader: Uploader, hash: Hash) -> Date? {
+  (try @uploaders.get(hash)).get(uploader)
 }
 
 pub spec fn Archive.holds(self, pack: Pack, hash: Hash) -> Bool {
   @packs.get(pack) is some(contents) and contents.has(hash)
+}
+
+pub spec fn Archive.holds_as(self, pack: Pack, hash: Hash, name: Text) -> Bool {
+  @packs.get(pack) is some(contents) and contents.get(hash) is some(names) and names.has(name)
 }
 
 // Returns none if that notice didn't name that file.
