@@ -72,6 +72,10 @@ pub fn Archive.record(edit self, event: Event) {
   claim if fails { identical(self, old self) } else { @today == event.date }
   claim identical(@policy, old @policy)
 
+  // It refuses an event only for a mistake that the event really makes, and lets none through.
+  claim if fails mistake { (old self).is_mistake_in(event, mistake) }
+  claim succeeds == (old self).is_valid(event)
+
   // An event touches no claim but those that it names.
   claim every id: NoticeId, hash: Hash {
     if not event.action.is_about(id, hash) { @stage(id, hash) == (old self).stage(id, hash) }
@@ -181,6 +185,40 @@ pub fn Archive.record(edit self, event: Event) {
   @today = event.date
 }
 
+// Says whether an event could come next in a real history. Its sender and the stages of its claims
+// don't matter here, since a reply that has no effect is still recorded.
+pub spec fn Archive.is_valid(self, event: Event) -> Bool {
+  event.date >= @today and match event.action {
+    :upload(_) => true
+    :notice(notice) => not @notices.has(notice.id)
+    :counter_notice(counter) =>
+      @names_all(counter.notice, counter.files) and @policy.return_day(event.date) is not none
+    :withdrawal(withdrawal) => @names_all(withdrawal.notice, withdrawal.files)
+    :suit(filing) | :judgment(filing) | :dismissal(filing) =>
+      @names_all(filing.notice, filing.files)
+  }
+}
+
+// Says whether there is such a notice, and it names every file that a reply lists.
+spec fn Archive.names_all(self, id: NoticeId, listed: Hashes?) -> Bool {
+  @notices.get(id) is some(notice)
+    and if listed is some(files) {
+      every hash in files { notice.files.has(hash) }
+    } else {
+      true
+    }
+}
+
+spec fn Archive.is_mistake_in(self, event: Event, mistake: Mistake) -> Bool {
+  match mistake {
+    :out_of_order(date, today) => date == event.date and today == @today and date < today
+    :repeated_notice(id) => event.action is :notice(notice) and notice.id == id and @notices.has(id)
+    :unknown_notice(id) => event.action.replies_to() == id and not @notices.has(id)
+    :file_not_in_notice(id, hash) => event.action.is_about(id, hash) and @stage(id, hash) is none
+    :endless_wait => event.action is :counter_notice(_) and @policy.return_day(event.date) is none
+  }
+}
+
 // What an event does to a claim that it names, or none if it should do nothing.
 spec fn Archive.next_stage(self, stage: Stage, event: Event, hash: Hash) -> Stage? {
   match event.action {
@@ -278,6 +316,8 @@ fn Archive.objection_to_sender(self, action: Action, hash: Hash) -> Reason? {
 
 // Returns the files that a reply is about, and fails unless its notice named them all.
 fn Archive.files_in_reply(self, id: NoticeId, listed: Hashes?) -> Set<Hash> {
+  claim succeeds == @names_all(id, listed)
+
   notice = @notices.get(id) else fail Mistake.unknown_notice(id)
   files = Set.of(listed else notice.files)
   for hash in files {

@@ -81,6 +81,17 @@ test "a late suit or judgment hides a restored file again, but not a withdrawn o
   expect archive.ignored.map(reply => reply.reason) == [Reason.wrong_stage(:withdrawn(march(3)))]
 }
 
+test "a filing or a withdrawal that names some files is accepted, and leaves the others alone" {
+  (reply, stage) = each(
+    (suit(2, "N1", "bb"), Stage.in_court),
+    (judgment(2, "N1", "bb"), Stage.upheld),
+    (withdrawal(2, "N1", "bb"), Stage.withdrawn(march(2))),
+  )
+  archive = noticed_then([reply])
+  expect archive.stage("N1", "aa") == Stage.noticed and archive.stage("N1", "bb") == stage
+  expect archive.ignored.is_empty()
+}
+
 test "only an uploader can counter, and only the claimant can withdraw" {
   archive = noticed_then([
     upload(1, "bob", "mix", "bb"),

@@ -48,6 +48,16 @@ pub spec fn Action.is_about(self, id: NoticeId, hash: Hash) -> Bool {
   }
 }
 
+// The notice that a reply answers, or none for an upload or a notice.
+pub spec fn Action.replies_to(self) -> NoticeId? {
+  match self {
+    :upload(_) | :notice(_) => none
+    :counter_notice(counter) => counter.notice
+    :withdrawal(withdrawal) => withdrawal.notice
+    :suit(filing) | :judgment(filing) | :dismissal(filing) => filing.notice
+  }
+}
+
 pub spec fn covers(files: Hashes?, hash: Hash) -> Bool {
   if files is some(listed) { listed.has(hash) } else { true }
 }

@@ -48,6 +48,15 @@ pub fn Stage.after(self, reply: Reply, effective: Date) -> Stage? {
     (result else self).end_day() is none
   }
 
+  // A suit never undoes a judgment, and a repeated filing has no effect.
+  claim if reply is :suit {
+    result == if self is :in_court | :upheld | :withdrawn(_) { none } else { some(Stage.in_court) }
+  }
+
+  claim if reply is :judgment {
+    result == if self is :upheld | :withdrawn(_) { none } else { some(Stage.upheld) }
+  }
+
   // A dismissal ends just the claims that are before a court.
   claim if reply is :dismissal {
     result == if self is :in_court | :upheld { some(Stage.dismissed(effective)) } else { none }
