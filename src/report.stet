@@ -37,6 +37,8 @@ pub data Standing { uploader: Uploader, status: Status, strikes: List<NoticeId> 
 pub type Status = clear | warned | suspended
 
 pub fn Report.of(archive: Archive) -> Report {
+  claim result.date == archive.today and result.ignored_replies == archive.ignored
+
   claim every hash: Hash {
     result.hidden_files.any(file => file.hash == hash) == archive.is_claimed_on(hash, archive.today)
   }
@@ -52,6 +54,17 @@ pub fn Report.of(archive: Archive) -> Report {
     }
   }
 
+  // Every other pack is offered.
+  claim every pack: Pack {
+    result.shown_packs.has(pack) == (archive.packs.has(pack) and not archive.is_pack_hidden(pack))
+  }
+
+  // If nothing more happens, each file and pack stays hidden until its return day, and no longer.
+  claim every file in result.hidden_files { is_file_forecast(archive, file.hash, file.return_day) }
+  claim every hidden in result.hidden_packs {
+    is_pack_forecast(archive, hidden.pack, hidden.return_day)
+  }
+
   Report {
     date: archive.today,
     hidden_files: hidden_files(archive),
@@ -62,7 +75,36 @@ pub fn Report.of(archive: Archive) -> Report {
   }
 }
 
+spec fn is_file_forecast(archive: Archive, hash: Hash, return_day: Date?) -> Bool {
+  every day: Date {
+    if day >= archive.today {
+      archive.is_claimed_on(hash, day) == is_before(day, return_day)
+    }
+  }
+}
+
+spec fn is_pack_forecast(archive: Archive, pack: Pack, return_day: Date?) -> Bool {
+  every day: Date {
+    if day >= archive.today {
+      is_before(day, return_day) == any hash: Hash {
+        archive.holds(pack, hash) and archive.is_claimed_on(hash, day)
+      }
+    }
+  }
+}
+
+// A return day of none never comes.
+spec fn is_before(day: Date, return_day: Date?) -> Bool {
+  if return_day is some(end) { day < end } else { true }
+}
+
 fn hidden_files(archive: Archive) -> List<HiddenFile> {
+  claim every hash: Hash {
+    result.any(file => file.hash == hash) == archive.is_claimed_on(hash, archive.today)
+  }
+
+  claim every file in result { is_file_forecast(archive, file.hash, file.return_day) }
+
   copies = copies_of_claimed_files(archive)
   archive.claims.keys().filter(hash => archive.is_file_hidden(hash)).map(hash => HiddenFile {
     hash,
@@ -96,6 +138,8 @@ fn hidden_packs(archive: Archive) -> List<HiddenPack> {
     result.any(hidden => hidden.pack == pack)
       == (archive.packs.has(pack) and archive.is_pack_hidden(pack))
   }
+
+  claim every hidden in result { is_pack_forecast(archive, hidden.pack, hidden.return_day) }
 
   archive.packs.keys().filter(pack => archive.is_pack_hidden(pack)).map(pack => HiddenPack {
     pack,
