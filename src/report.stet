@@ -65,6 +65,15 @@ pub fn Report.of(archive: Archive) -> Report {
     is_pack_forecast(archive, hidden.pack, hidden.return_day)
   }
 
+  // Everyone who has uploaded a file has one standing, and nobody else has any.
+  claim result.uploaders.all_distinct(standing => standing.uploader)
+  claim every uploader: Uploader {
+    result.uploaders.any(standing => standing.uploader == uploader)
+      == is_uploader(archive, uploader)
+  }
+
+  claim every standing in result.uploaders { is_right_standing(archive, standing) }
+
   Report {
     date: archive.today,
     hidden_files: hidden_files(archive),
@@ -96,6 +105,27 @@ spec fn is_pack_forecast(archive: Archive, pack: Pack, return_day: Date?) -> Boo
 // A return day of none never comes.
 spec fn is_before(day: Date, return_day: Date?) -> Bool {
   if return_day is some(end) { day < end } else { true }
+}
+
+spec fn is_uploader(archive: Archive, uploader: Uploader) -> Bool {
+  any hash: Hash { archive.first_upload(uploader, hash) is not none }
+}
+
+// It lists just the notices that count against the uploader, once each, and they decide the status.
+spec fn is_right_standing(archive: Archive, standing: Standing) -> Bool {
+  has_right_status(standing, archive.policy.strike_limit)
+    and standing.strikes.all_distinct(id => id)
+    and every id: NoticeId {
+      standing.strikes.has(id) == strikes.is_struck(archive, standing.uploader, id)
+    }
+}
+
+spec fn has_right_status(standing: Standing, limit: Int) -> Bool {
+  match standing.status {
+    :clear => standing.strikes.is_empty()
+    :warned => 0 < standing.strikes.size < limit
+    :suspended => standing.strikes.size >= limit
+  }
 }
 
 fn hidden_files(archive: Archive) -> List<HiddenFile> {
@@ -149,17 +179,44 @@ fn hidden_packs(archive: Archive) -> List<HiddenPack> {
 }
 
 fn standings(archive: Archive) -> List<Standing> {
+  claim result.all_distinct(standing => standing.uploader)
+  claim every uploader: Uploader {
+    result.any(standing => standing.uploader == uploader) == is_uploader(archive, uploader)
+  }
+
+  claim every standing in result { is_right_standing(archive, standing) }
+
   var everyone = Set<Uploader>()
-  for _, uploaders in archive.uploaders { everyone.extend(uploaders.keys()) }
+  for _, uploaders in archive.uploaders {
+    invariant every who: Uploader {
+      everyone.has(who) == any seen: Hash {
+        not _rest.has(seen) and archive.first_upload(who, seen) is not none
+      }
+    }
+
+    everyone.extend(uploaders.keys())
+  }
 
   struck = strikes.by_uploader(archive)
-  everyone.keys().sorted().map(uploader => {
-    notices = struck.get(uploader)?.keys() else []
-    status = status_for(notices.size, archive.policy.strike_limit)
-    oldest_first =
-      notices.sorted_by(id => archive.notices.position(id) else panic("a strike has a notice"))
-    Standing { uploader, status, strikes: oldest_first }
-  })
+  everyone.keys().sorted().map(uploader => standing_of(archive, uploader, struck))
+}
+
+fn standing_of(
+  archive: Archive,
+  uploader: Uploader,
+  struck: Map<Uploader, Set<NoticeId>>,
+) -> Standing {
+  claim result.uploader == uploader and has_right_status(result, archive.policy.strike_limit)
+  claim result.strikes.all_distinct(id => id)
+  claim every id: NoticeId {
+    result.strikes.has(id) == strikes.lists(struck, uploader, id)
+  }
+
+  notices = struck.get(uploader)?.keys() else []
+  status = status_for(notices.size, archive.policy.strike_limit)
+  oldest_first =
+    notices.sorted_by(id => archive.notices.position(id) else panic("a strike has a notice"))
+  Standing { uploader, status, strikes: oldest_first }
 }
 
 fn status_for(strike_count: Size, limit: Int) -> Status {

@@ -10,6 +10,12 @@ import ./stages { Stage }
 fn earns_strike(policy: Policy, stage: Stage, uploaded: Date, today: Date) -> Bool {
   claim if stage is :withdrawn(_) { not result } else if stage.is_open(today) { result }
 
+  // After a finished wait or a dismissal, it stays with those who uploaded before the claim ended,
+  // unless the policy removes it.
+  claim if stage is :countered(end) | :dismissed(end) and end <= today {
+    result == (uploaded < end and not policy.restoration_removes_strike)
+  }
+
   if stage is :withdrawn(_) { return false }
   if stage.is_open(today) { return true }
 
@@ -18,20 +24,26 @@ fn earns_strike(policy: Policy, stage: Stage, uploaded: Date, today: Date) -> Bo
 
 spec fn is_struck_over(archive: Archive, uploader: Uploader, notice: NoticeId, hash: Hash) -> Bool {
   archive.stage(notice, hash) is some(stage)
-    and archive.uploaders.get(hash) is some(uploaders)
-    and uploaders.get(uploader) is some(uploaded)
+    and archive.first_upload(uploader, hash) is some(uploaded)
     and earns_strike(archive.policy, stage, uploaded, archive.today)
 }
 
-spec fn lists(strikes: Map<Uploader, Set<NoticeId>>, uploader: Uploader, notice: NoticeId) -> Bool {
+pub spec fn is_struck(archive: Archive, uploader: Uploader, notice: NoticeId) -> Bool {
+  any hash: Hash { is_struck_over(archive, uploader, notice, hash) }
+}
+
+pub spec fn lists(
+  strikes: Map<Uploader, Set<NoticeId>>,
+  uploader: Uploader,
+  notice: NoticeId,
+) -> Bool {
   strikes.get(uploader) is some(notices) and notices.has(notice)
 }
 
 // Returns the notices that count against each uploader. One with no strikes is left out.
 pub fn by_uploader(archive: Archive) -> Map<Uploader, Set<NoticeId>> {
   claim every uploader: Uploader, notice: NoticeId {
-    lists(result, uploader, notice)
-      == any hash: Hash { is_struck_over(archive, uploader, notice, hash) }
+    lists(result, uploader, notice) == is_struck(archive, uploader, notice)
   }
 
   // Nobody carries a strike from a notice that has been withdrawn.
