@@ -65,6 +65,13 @@ pub fn Report.of(archive: Archive) -> Report {
     is_pack_forecast(archive, hidden.pack, hidden.return_day)
   }
 
+  // The reasons are complete and true: a file's open claims and copies, and a pack's hidden files.
+  claim every file in result.hidden_files {
+    are_open_claims(archive, file.hash, file.claims) and are_copies(archive, file.hash, file.copies)
+  }
+
+  claim every hidden in result.hidden_packs { gives_hidden_files(archive, hidden) }
+
   // Everyone who has uploaded a file has one standing, and nobody else has any.
   claim result.uploaders.all_distinct(standing => standing.uploader)
   claim every uploader: Uploader {
@@ -107,6 +114,29 @@ spec fn is_before(day: Date, return_day: Date?) -> Bool {
   if return_day is some(end) { day < end } else { true }
 }
 
+spec fn are_open_claims(archive: Archive, hash: Hash, claims: [OpenClaim]) -> Bool {
+  every open: OpenClaim {
+    claims.has(open)
+      == (archive.stage(open.notice, hash) == open.stage
+        and open.stage.is_open(archive.today)
+        and archive.notices.get(open.notice) is some(notice)
+        and notice.claimant == open.claimant)
+  }
+}
+
+spec fn are_copies(archive: Archive, hash: Hash, copies: [FileCopy]) -> Bool {
+  every each: FileCopy {
+    copies.has(each) == archive.holds_as(each.pack, hash, each.name)
+  }
+}
+
+spec fn gives_hidden_files(archive: Archive, hidden: HiddenPack) -> Bool {
+  every hash: Hash {
+    hidden.hidden_files.has(hash)
+      == (archive.holds(hidden.pack, hash) and archive.is_claimed_on(hash, archive.today))
+  }
+}
+
 spec fn is_uploader(archive: Archive, uploader: Uploader) -> Bool {
   any hash: Hash { archive.first_upload(uploader, hash) is not none }
 }
@@ -134,6 +164,8 @@ fn hidden_files(archive: Archive) -> List<HiddenFile> {
   }
 
   claim every file in result { is_file_forecast(archive, file.hash, file.return_day) }
+  claim every file in result { are_open_claims(archive, file.hash, file.claims) }
+  claim every file in result { are_copies(archive, file.hash, file.copies) }
 
   copies = copies_of_claimed_files(archive)
   archive.claims.keys().filter(hash => archive.is_file_hidden(hash)).map(hash => HiddenFile {
@@ -144,12 +176,48 @@ fn hidden_files(archive: Archive) -> List<HiddenFile> {
   })
 }
 
+spec fn lists_copy(copies: Map<Hash, List<FileCopy>>, hash: Hash, each: FileCopy) -> Bool {
+  copies.get(hash) is some(listed) and listed.has(each)
+}
+
+spec fn is_claimed_copy(archive: Archive, hash: Hash, each: FileCopy) -> Bool {
+  archive.claims.has(hash) and archive.holds_as(each.pack, hash, each.name)
+}
+
 fn copies_of_claimed_files(archive: Archive) -> Map<Hash, List<FileCopy>> {
+  claim every hash: Hash, each: FileCopy {
+    lists_copy(result, hash, each) == is_claimed_copy(archive, hash, each)
+  }
+
   var copies = Map<Hash, List<FileCopy>>()
   for pack, contents in archive.packs {
+    invariant every file: Hash, each: FileCopy {
+      lists_copy(copies, file, each)
+        == (not _rest.has(each.pack) and is_claimed_copy(archive, file, each))
+    }
+
+    spec before_pack = copies
     for hash, names in contents {
+      invariant every file: Hash, each: FileCopy {
+        lists_copy(copies, file, each)
+          == (lists_copy(before_pack, file, each)
+            or (each.pack == pack and not _rest.has(file) and is_claimed_copy(archive, file, each)))
+      }
+
       if not archive.claims.has(hash) { continue }
-      for name in names { copies.get_or_insert(hash, []).push(FileCopy { pack, name }) }
+      spec before_file = copies
+      for name in names {
+        invariant every file: Hash, each: FileCopy {
+          lists_copy(copies, file, each)
+            == (lists_copy(before_file, file, each)
+              or (each.pack == pack
+                and file == hash
+                and names.has(each.name)
+                and not _rest.has(each.name)))
+        }
+
+        copies.get_or_insert(hash, []).push(FileCopy { pack, name })
+      }
     }
   }
 
@@ -157,6 +225,8 @@ fn copies_of_claimed_files(archive: Archive) -> Map<Hash, List<FileCopy>> {
 }
 
 fn open_claims(archive: Archive, hash: Hash) -> List<OpenClaim> {
+  claim are_open_claims(archive, hash, result)
+
   archive.claims[hash].filter_map((notice, stage) => {
     if not stage.is_open(archive.today) { return none }
     OpenClaim { notice, claimant: archive.notices[notice].claimant, stage }
@@ -170,6 +240,7 @@ fn hidden_packs(archive: Archive) -> List<HiddenPack> {
   }
 
   claim every hidden in result { is_pack_forecast(archive, hidden.pack, hidden.return_day) }
+  claim every hidden in result { gives_hidden_files(archive, hidden) }
 
   archive.packs.keys().filter(pack => archive.is_pack_hidden(pack)).map(pack => HiddenPack {
     pack,
