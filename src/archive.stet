@@ -171,6 +171,27 @@ pub fn Archive.record(edit self, event: Event) {
     }
   }
 
+  // A claim loses none of the days that it would have been open, without good cause.
+  claim every id: NoticeId, hash: Hash, day: Date {
+    if (old self).is_open(id, hash, day) and not @is_open(id, hash, day) {
+      event.action.is_about(id, hash) and (old self).may_end_by(event, id, hash, day)
+    }
+  }
+
+  // Only a notice, a suit or a judgment can hide a file on a day when it would have been shown.
+  claim if event.action is not :notice(_) | :suit(_) | :judgment(_) {
+    every hash: Hash, day: Date {
+      if day >= event.date and @is_claimed_on(hash, day) { (old self).is_claimed_on(hash, day) }
+    }
+  }
+
+  // Nothing reopens a withdrawn claim, so its strike can't come back.
+  claim every id: NoticeId, hash: Hash {
+    if (old self).stage(id, hash) is some(:withdrawn(day)) {
+      @stage(id, hash) == Stage.withdrawn(day)
+    }
+  }
+
   if event.date < @today { fail Mistake.out_of_order(event.date, @today) }
   match event.action {
     :upload(upload) => @add_upload(upload, event.date)
@@ -239,7 +260,22 @@ spec fn Archive.next_stage(self, stage: Stage, event: Event, hash: Hash) -> Stag
   }
 }
 
-spec fn Archive.is_claimant(self, withdrawal: Withdrawal) -> Bool {
+// The only causes for a claim to have ended by `day`: its claimant gave it up, a court that it was
+// before dismissed it, or an uploader countered it and the whole wait has passed since.
+spec fn Archive.may_end_by(self, event: Event, id: NoticeId, hash: Hash, day: Date) -> Bool {
+  is_before_court = @stage(id, hash) is some(:in_court | :upheld)
+  day >= event.date and match event.action {
+    :withdrawal(withdrawal) => @is_claimant(withdrawal)
+    :dismissal(_) => is_before_court
+    :counter_notice(counter) => not is_before_court
+      and @first_upload(counter.uploader, hash) is not none
+      and @policy.return_day(event.date) is some(end)
+      and day >= end
+    :upload(_) | :notice(_) | :suit(_) | :judgment(_) => false
+  }
+}
+
+pub spec fn Archive.is_claimant(self, withdrawal: Withdrawal) -> Bool {
   @notices.get(withdrawal.notice) is some(notice) and notice.claimant == withdrawal.claimant
 }
 
@@ -349,6 +385,10 @@ pub spec fn Archive.holds_as(self, pack: Pack, hash: Hash, name: Text) -> Bool {
 // Returns none if that notice didn't name that file.
 pub fn Archive.stage(self, notice: NoticeId, hash: Hash) -> Stage? {
   (try @claims.get(hash)).get(notice)
+}
+
+spec fn Archive.is_open(self, id: NoticeId, hash: Hash, day: Date) -> Bool {
+  @stage(id, hash) is some(stage) and stage.is_open(day)
 }
 
 pub spec fn Archive.is_claimed_on(self, hash: Hash, day: Date) -> Bool {
