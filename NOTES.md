@@ -16,6 +16,9 @@ SPEC.md is a short brief. Each question has the answer that the program gives to
    A withdrawn claim never reopens.
 5. **Can a pack hold another pack?** No. The archive has to list each file inside a nested bundle as
    an upload, and to use one hash function throughout, or a claim can't follow the file there.
+6. **Can an upload keep a pack hidden past its return day?** Yes, if it adds a file that is under a
+   claim, since rule 2 comes before rule 6. Anyone's upload can: the history doesn't say who owns a
+   pack, so the archive has to decide who may add to one.
 
 ## Rules that must always hold
 
@@ -25,7 +28,8 @@ SPEC.md is a short brief. Each question has the answer that the program gives to
 4. A reply to one claim never changes another.
 5. A claimant gets the whole waiting period, and a file that is before a court stays hidden.
 6. Nothing stays hidden without an open claim: it returns on the day that the report gave, unless a
-   new notice or a court filing comes first.
+   new notice or a court filing comes first. A withdrawal can bring it back sooner, and a pack also
+   waits for any claimed file that is added to it (question 6).
 
 ## Other rules
 

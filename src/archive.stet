@@ -275,7 +275,7 @@ spec fn Archive.may_end_by(self, event: Event, id: NoticeId, hash: Hash, day: Da
   }
 }
 
-pub spec fn Archive.is_claimant(self, withdrawal: Withdrawal) -> Bool {
+spec fn Archive.is_claimant(self, withdrawal: Withdrawal) -> Bool {
   @notices.get(withdrawal.notice) is some(notice) and notice.claimant == withdrawal.claimant
 }
 
@@ -387,7 +387,7 @@ pub fn Archive.stage(self, notice: NoticeId, hash: Hash) -> Stage? {
   (try @claims.get(hash)).get(notice)
 }
 
-spec fn Archive.is_open(self, id: NoticeId, hash: Hash, day: Date) -> Bool {
+pub spec fn Archive.is_open(self, id: NoticeId, hash: Hash, day: Date) -> Bool {
   @stage(id, hash) is some(stage) and stage.is_open(day)
 }
 

@@ -29,6 +29,19 @@ test "a report gives each hidden file's open claims and copies" {
   expect report.shown_packs == [Pack("patches")]
 }
 
+test "a pack misses its return day if it's given a file that is under another claim" {
+  var archive = replayed([
+    upload(1, "ann", "art", "aa"),
+    notice(1, "N1", "aa bb"),
+    counter(2, "N1", "ann", "aa"),
+  ])
+  expect Report.of(archive).hidden_packs.map(pack => pack.return_day) == [some(march(13))]
+  archive.record(upload(12, "bob", "art", "bb"))
+  archive.advance_to(march(13))
+  expect Report.of(archive).hidden_packs
+    == [HiddenPack { pack: "art", return_day: none, hidden_files: ["bb"] }]
+}
+
 test "an uploader is suspended at the strike limit, until a withdrawal" {
   var archive = replayed([
     upload(1, "cat", "art", "cc"),

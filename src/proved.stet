@@ -1,0 +1,152 @@
+// The rules that span several events, proved of the report that users read. Each function makes the
+// real calls, on any archive and any events that follow. They're here to be proved, and not run.
+import time { Date }
+import ./archive { Archive }
+import ./events { Event }
+import ./names { Hash, NoticeId, Pack }
+import ./report { HiddenFile, HiddenPack, Report }
+
+spec fn could_release(event: Event, id: NoticeId, hash: Hash) -> Bool {
+  event.action is :withdrawal(_) | :dismissal(_) and event.action.is_about(id, hash)
+}
+
+spec fn could_hide(event: Event) -> Bool { event.action is :notice(_) | :suit(_) | :judgment(_) }
+
+spec fn uploads_to(event: Event, pack: Pack) -> Bool {
+  event.action is :upload(upload) and upload.pack == pack
+}
+
+// A claim that is before a court, or whose wait runs past `day`, hides its file on that day unless
+// it's withdrawn or dismissed. No pack is shown that had the file, or is given it meanwhile.
+pub fn claim_holds(
+  before: Archive,
+  id: NoticeId,
+  hash: Hash,
+  events: [Event],
+  day: Date,
+) -> Report {
+  proved require before.stage(id, hash) is some(:in_court | :upheld | :countered(_))
+  proved require before.is_open(id, hash, day)
+  proved require every event in events { not could_release(event, id, hash) }
+
+  claim if succeeds { result.hidden_files.any(file => file.hash == hash) }
+  claim if succeeds {
+    every pack in result.shown_packs {
+      not before.holds(pack, hash) and not gives(events, pack, hash)
+    }
+  }
+
+  var archive = copy before
+  for at, event in events {
+    invariant archive.stage(id, hash) is some(:in_court | :upheld | :countered(_))
+    invariant archive.is_open(id, hash, day)
+    invariant every pack: Pack {
+      if before.holds(pack, hash) or gives(events[..at], pack, hash) { archive.holds(pack, hash) }
+    }
+
+    archive.record(event)
+  }
+
+  archive.advance_to(day)
+  Report.of(archive)
+}
+
+spec fn gives(events: [Event], pack: Pack, hash: Hash) -> Bool {
+  events.any(
+    event => event.action is :upload(upload) and upload.pack == pack and upload.hash == hash
+  )
+}
+
+// Once all of a notice's claims are withdrawn, nobody ever has a strike from it again.
+pub fn strike_stays_removed(before: Archive, id: NoticeId, events: [Event], day: Date) -> Report {
+  proved require before.notices.has(id) and is_withdrawn(before, id)
+
+  claim if succeeds {
+    every standing in result.uploaders { not standing.strikes.has(id) }
+  }
+
+  var archive = copy before
+  for event in events {
+    invariant archive.notices.has(id) and is_withdrawn(archive, id)
+
+    archive.record(event)
+  }
+
+  archive.advance_to(day)
+  Report.of(archive)
+}
+
+spec fn is_withdrawn(archive: Archive, id: NoticeId) -> Bool {
+  every hash: Hash { archive.stage(id, hash) is none | some(:withdrawn(_)) }
+}
+
+// A file is back by the day that a report gave, unless a notice, a suit or a judgment comes first.
+pub fn file_returns(before: Archive, listed: HiddenFile, events: [Event], day: Date) -> Report {
+  proved require listed.return_day is some(promised) and promised <= day
+  proved require every event in events { not could_hide(event) }
+
+  claim if succeeds and Report.of(before) returns earlier and earlier.hidden_files.has(listed) {
+    not result.hidden_files.any(file => file.hash == listed.hash)
+  }
+
+  var archive = copy before
+  for event in events {
+    invariant archive.today >= before.today
+    invariant if archive.today <= day and archive.is_claimed_on(listed.hash, day) {
+      before.is_claimed_on(listed.hash, day)
+    }
+
+    archive.record(event)
+  }
+
+  archive.advance_to(day)
+  Report.of(archive)
+}
+
+// So is a pack, unless it also gets an upload, which could be of a file that's under a claim.
+pub fn pack_returns(before: Archive, listed: HiddenPack, events: [Event], day: Date) -> Report {
+  proved require listed.return_day is some(promised) and promised <= day
+  proved require every event in events {
+    not could_hide(event) and not uploads_to(event, listed.pack)
+  }
+
+  claim if succeeds and Report.of(before) returns earlier and earlier.hidden_packs.has(listed) {
+    result.shown_packs.has(listed.pack)
+  }
+
+  var archive = copy before
+  for event in events {
+    invariant archive.today >= before.today
+    invariant archive.packs.has(listed.pack) == before.packs.has(listed.pack)
+    invariant every hash: Hash {
+      archive.holds(listed.pack, hash) == before.holds(listed.pack, hash)
+    }
+
+    invariant every hash: Hash {
+      if archive.today <= day and archive.is_claimed_on(hash, day) {
+        before.is_claimed_on(hash, day)
+      }
+    }
+
+    archive.record(event)
+  }
+
+  archive.advance_to(day)
+  prove if Report.of(before) returns earlier and earlier.hidden_packs.has(listed) {
+    before.packs.has(listed.pack) and every hash: Hash {
+      not (before.holds(listed.pack, hash) and before.is_claimed_on(hash, day))
+    }
+  }
+
+  prove every hash: Hash {
+    if archive.is_file_hidden(hash) { before.is_claimed_on(hash, day) }
+  }
+
+  prove if archive.is_pack_hidden(listed.pack) {
+    any hash: Hash {
+      before.holds(listed.pack, hash) and before.is_claimed_on(hash, day)
+    }
+  }
+
+  Report.of(archive)
+}
