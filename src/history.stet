@@ -4,7 +4,7 @@ import json { Json }
 import time { Date }
 import ./archive { Archive }
 import ./events { Action, Event }
-import ./plain_replay { archive_after, is_report_on, report_at }
+import ./plain_replay { archive_after, can_follow, has_notices_of, is_report_on, report_at }
 import ./policy { Policy }
 import ./report { Report }
 
@@ -23,7 +23,7 @@ fn parse(line: [u8]) -> Event {
   Event { date: parsed.date, action: parsed.action.value }
 }
 
-// These three are for claims, and say which events a history's lines hold.
+// These four are for claims, and say what a history's lines hold.
 spec fn is_blank(line: [u8]) -> Bool { line.trim().is_empty() }
 
 fn event_on(line: [u8]) -> Event? {
@@ -34,16 +34,29 @@ spec fn events_on(lines: [[u8]]) -> [Event] {
   lines.filter_map(line => if is_blank(line) { none } else { event_on(line) })
 }
 
+spec fn is_good_line(lines: [[u8]], at: Int, policy: Policy) -> Bool {
+  0 <= at < lines.size
+    and (is_blank(lines[at])
+      or (event_on(lines[at]) is some(event) and can_follow(event, events_on(lines[..at]), policy)))
+}
+
 // Returns the report at the end of `day`. Later events are left out of it, but are still checked,
 // since one with a mistyped year would otherwise hide all those after it.
 pub fn report_on(day: Date, take policy: Policy, history: [u8]) -> Report fails BadLine {
   spec lines = history.parts('\n')
 
-  // No line is skipped, and the report has the events up to the end of its day, and none after.
+  // It fails at the first line that has a mistake, whatever the day, and only if there is one.
   claim if succeeds {
-    every line in lines { is_blank(line) or event_on(line) is not none }
+    every at in 0..lines.size { is_good_line(lines, at, old policy) }
   }
 
+  claim if fails bad {
+    1 <= bad.number <= lines.size
+      and not is_good_line(lines, bad.number - 1, old policy)
+      and every at in 0..bad.number - 1 { is_good_line(lines, at, old policy) }
+  }
+
+  // The report comes from every event up to the end of its day, and from none after it.
   claim if succeeds { is_report_on(result, day, old policy, events_on(lines)) }
 
   var archive = Archive.new(policy), report: Report? = none, number = 0
@@ -51,7 +64,16 @@ pub fn report_on(day: Date, take policy: Policy, history: [u8]) -> Report fails 
     spec done = events_on(lines[..number])
 
     invariant 0 <= number <= lines.size and _rest.remaining() == lines[number..]
-    invariant every seen in lines[..number] { is_blank(seen) or event_on(seen) is not none }
+    invariant every at in 0..number { is_good_line(lines, at, old policy) }
+    invariant identical(archive.policy, old policy)
+    invariant has_notices_of(archive, done)
+    invariant every event in done { event.date <= archive.today }
+    invariant if done.last() is some(latest) {
+      archive.today == latest.date
+    } else {
+      every date: Date { archive.today <= date }
+    }
+
     invariant if report is some(taken) {
       archive.today > day and is_report_on(taken, day, old policy, done)
     } else {
@@ -61,6 +83,8 @@ pub fn report_on(day: Date, take policy: Policy, history: [u8]) -> Report fails 
     }
 
     number += 1
+    prove line == lines[number - 1]
+    prove if is_blank(line) { events_on(lines[..number]) == done }
     if line.trim().is_empty() { continue }
 
     // The JSON reader sees one line at a time, so any line number that it gives is wrong.
@@ -68,7 +92,14 @@ pub fn report_on(day: Date, take policy: Policy, history: [u8]) -> Report fails 
       fail BadLine { number, problem: "{e}".trim_prefix("line 1: ") }
     }
 
+    prove if archive.today > event.date { done.last() is some(latest) and latest.date > event.date }
+    prove (archive.today <= event.date) == every each in done { each.date <= event.date }
     if report is none and event.date > day { report = report_at_end_of(day, edit archive) }
+    prove event_on(line) == event
+    prove events_on(lines[..number]) == done + [event]
+    proof plain_replay.valid_events_follow(archive, done, event)
+    proof plain_replay.notice_after(done, event)
+    prove archive.is_valid(event) == is_good_line(lines, number - 1, old policy)
     archive.record(event) catch e { fail BadLine { number, problem: "{e}" } }
   }
 
@@ -77,6 +108,7 @@ pub fn report_on(day: Date, take policy: Policy, history: [u8]) -> Report fails 
 
 fn report_at_end_of(day: Date, edit archive: Archive) -> Report {
   claim report_at(old archive, day) == result
+  claim archive.today == day
 
   archive.advance_to(day) catch _ { panic("no later event has been recorded yet") }
   Report.of(archive)

@@ -1,7 +1,8 @@
 // What it means to replay a list of events, said as plainly as possible. Only claims use this.
 import time { Date }
 import ./archive { Archive }
-import ./events { Event }
+import ./events { Event, Hashes, Notice }
+import ./names { NoticeId }
 import ./policy { Policy }
 import ./report { Report }
 
@@ -25,4 +26,56 @@ pub fn report_at(take archive: Archive, day: Date) -> Report? {
 pub spec fn is_report_on(report: Report, day: Date, policy: Policy, events: [Event]) -> Bool {
   archive_after(policy, events.filter(event => event.date <= day)) is some(archive)
     and report_at(archive, day) == report
+}
+
+// Says whether an event could follow some earlier ones in a real history.
+pub spec fn can_follow(event: Event, earlier: [Event], policy: Policy) -> Bool {
+  is_in_order = every each in earlier { each.date <= event.date }
+  is_in_order and match event.action {
+    :upload(_) => true
+    :notice(notice) => notice_in(earlier, notice.id) is none
+    :counter_notice(counter) => is_noticed(earlier, counter.notice, counter.files)
+      and policy.return_day(event.date) is not none
+    :withdrawal(withdrawal) => is_noticed(earlier, withdrawal.notice, withdrawal.files)
+    :suit(filing) | :judgment(filing) | :dismissal(filing) =>
+      is_noticed(earlier, filing.notice, filing.files)
+  }
+}
+
+spec fn is_noticed(events: [Event], id: NoticeId, listed: Hashes?) -> Bool {
+  notice_in(events, id) is some(notice)
+    and if listed is some(files) {
+      every hash in files { notice.files.has(hash) }
+    } else {
+      true
+    }
+}
+
+pub spec fn notice_in(events: [Event], id: NoticeId) -> Notice? {
+  last = events.last() else return none
+  if last.action is :notice(notice) and notice.id == id { return notice }
+  notice_in(events[..events.size - 1], id)
+}
+
+// Says whether an archive has what decides which event may follow `earlier`.
+pub spec fn has_notices_of(archive: Archive, earlier: [Event]) -> Bool {
+  every id: NoticeId { archive.notices.get(id) == notice_in(earlier, id) }
+}
+
+pub proof fn valid_events_follow(archive: Archive, earlier: [Event], event: Event) {
+  require has_notices_of(archive, earlier)
+  require (archive.today <= event.date) == every each in earlier { each.date <= event.date }
+
+  claim archive.is_valid(event) == can_follow(event, earlier, archive.policy)
+}
+
+pub proof fn notice_after(earlier: [Event], event: Event) {
+  claim every id: NoticeId {
+    notice_in(earlier + [event], id)
+      == if event.action is :notice(notice) and notice.id == id {
+        some(notice)
+      } else {
+        notice_in(earlier, id)
+      }
+  }
 }
