@@ -2,23 +2,26 @@
 // lives through each day, counts waits down, and hands out and takes back strikes as it goes.
 import random
 import time { Date }
-import ./archive { Archive }
-import ./names { Hash, NoticeId, Pack, Uploader }
+import ./archive { Archive, IgnoredReply, Reason }
+import ./names { Claimant, Hash, NoticeId, Pack, Uploader }
 import ./policy { Policy }
-import ./report { Report }
+import ./report { FileCopy, OpenClaim, Report }
 import ./samples { counter, dismissal, judgment, march, notice, suit, upload, withdrawal }
+import ./stages { Reply, Stage }
 
 type State = unanswered | waiting | restored | sued | lost | won | withdrawn
 
 type ModelClaim {
   notice: NoticeId,
+  claimant: Claimant,
   hash: Hash,
-  state: State,
-  days_left: Int,
   struck: Set<Uploader>,
+  state: State = :unanswered,
+  days_left: Int = 0,
+  ended: Int = 0,  // The day on which it was restored, won or withdrawn.
 }
 
-type ModelUpload { uploader: Uploader, pack: Pack, hash: Hash, day: Int }
+type ModelUpload { uploader: Uploader, pack: Pack, hash: Hash, name: Text, day: Int }
 
 // Days are numbered from Sunday, March 1.
 type Model {
@@ -26,12 +29,15 @@ type Model {
   day: Int = 1,
   uploads: List<ModelUpload> = [],
   claims: List<ModelClaim> = [],
+  ignored: List<IgnoredReply> = [],
 }
 
 const holiday = 11
 const people: List<Uploader> = ["ann", "bob", "cat"]
 const packs: List<Pack> = ["art", "mix", "patches"]
 const hashes: List<Hash> = ["aa", "bb", "cc"]
+const file_names: List<Text> = ["logo.png", "copy.png"]
+const claimants: List<Claimant> = ["Studio", "Label"]
 
 fn ModelClaim.hides(self) -> Bool { @state is :unanswered | :waiting | :sued | :lost }
 
@@ -40,7 +46,28 @@ fn Model.next_day(edit self) {
   counts = @policy.counting is :calendar_days or (@day % 7 >= 2 and @day != holiday)
   for edit each in @claims {
     if each.state is not :waiting { continue }
-    if each.days_left == 0 { each.state = :restored } else if counts { each.days_left -= 1 }
+    if each.days_left == 0 { each.end(:restored, @day) } else if counts { each.days_left -= 1 }
+  }
+}
+
+fn ModelClaim.end(edit self, state: State, day: Int) {
+  @state = state
+  @ended = day
+}
+
+// How a report should describe a claim.
+fn Model.stage(self, at: Int) -> Stage {
+  each = @claims[at]
+  match each.state {
+    :unanswered => :noticed
+    :waiting => :countered(
+      @first_day_without(future => future.claims[at].hides()) else panic("a wait runs out")
+    )
+    :restored => :countered(march(each.ended))
+    :sued => :in_court
+    :lost => :upheld
+    :won => :dismissed(march(each.ended))
+    :withdrawn => :withdrawn(march(each.ended))
   }
 }
 
@@ -83,76 +110,118 @@ fn pick<T: Copy>(edit rng: random.Rng, choices: [T]) -> T { choices[rng.below(ch
 
 fn add_upload(edit rng: random.Rng, edit model: Model, edit archive: Archive) {
   (uploader, pack, hash) = (pick(edit rng, people), pick(edit rng, packs), pick(edit rng, hashes))
-  archive.record(upload(model.day, uploader, pack, hash))
-  model.uploads.push(ModelUpload { uploader, pack, hash, day: model.day })
+  name = pick(edit rng, file_names)
+  archive.record(upload(model.day, uploader, pack, hash, name))
+  model.uploads.push(ModelUpload { uploader, pack, hash, name, day: model.day })
   for edit each in model.claims {
     if each.hash == hash and each.hides() { each.struck.add(uploader) }
   }
 }
 
+fn spelled(files: [Hash]) -> Text { files.map(hash => Text(hash)).join(" ") }
+
 fn add_notice(edit rng: random.Rng, edit model: Model, edit archive: Archive) {
-  id = NoticeId("N{model.claims.size}")
-  files = Set.of([pick(edit rng, hashes), pick(edit rng, hashes)])
-  archive.record(notice(model.day, id, files.map(hash => Text(hash)).join(" ")))
-  for hash in files {
-    struck = model.uploaders(hash)
-    model.claims.push(ModelClaim { notice: id, hash, state: :unanswered, days_left: 0, struck })
+  (id, claimant) = (NoticeId("N{model.claims.size}"), pick(edit rng, claimants))
+  files = List.filled_by(1 + rng.below(3), _ => pick(edit rng, hashes))
+  archive.record(notice(model.day, id, spelled(files), claimant))
+  for hash in Set.of(files) {
+    model.claims.push(ModelClaim { notice: id, claimant, hash, struck: model.uploaders(hash) })
   }
 }
 
-type Move = counter | suit | judgment | dismissal | withdrawal | strangers_withdrawal
-
 fn add_reply(edit rng: random.Rng, edit model: Model, edit archive: Archive) {
-  target = pick(edit rng, model.claims)
-  move = if rng.below(3) == 0 { Move.counter } else { pick(edit rng, Move.all) }
-  sender = pick(edit rng, people)
-  is_whole_notice = move is not :counter and rng.below(2) == 0
-  (day, id, files) =
-    (model.day, target.notice, if is_whole_notice { "" } else { Text(target.hash) })
-  archive.record(match move {
-    :counter => counter(day, id, sender, files)
+  (day, id) = (model.day, pick(edit rng, model.claims).notice)
+  reply = if rng.below(3) == 0 { Reply.counter_notice } else { pick(edit rng, Reply.all) }
+  (sender, claimant) = (pick(edit rng, people), pick(edit rng, claimants))
+
+  noticed = model.claims.filter(each => each.notice == id).map(each => each.hash)
+  listed = List.filled_by(1 + rng.below(2), _ => pick(edit rng, noticed))
+  is_whole_notice = reply is not :counter_notice and rng.below(2) == 0
+  files = if is_whole_notice { "" } else { spelled(listed) }
+  archive.record(match reply {
+    :counter_notice => counter(day, id, sender, files)
     :suit => suit(day, id, files)
     :judgment => judgment(day, id, files)
     :dismissal => dismissal(day, id, files)
-    :withdrawal => withdrawal(day, id, files)
-    :strangers_withdrawal => withdrawal(day, id, files, claimant: "Stranger")
+    :withdrawal => withdrawal(day, id, files, claimant)
   })
 
-  before = copy model
-  for edit each in model.claims {
-    if each.notice != id or each.state is :withdrawn { continue }
-    if each.hash != target.hash and not is_whole_notice { continue }
-    match move {
-      :counter => if each.state is :unanswered and before.uploaders(each.hash).has(sender) {
-        each.state = :waiting
-        each.days_left = before.policy.waiting_days
-      }
-      :suit | :judgment => {
-        each.state = if move is :judgment or each.state is :lost { :lost } else { :sued }
-        each.struck = before.uploaders(each.hash)
-      }
-      :dismissal => if each.state is :sued | :lost {
-        each.state = :won
-        each.struck = before.uploaders(each.hash, before: day)
-      }
-      :withdrawal => {
-        each.state = :withdrawn
-        each.struck.clear()
-      }
-      :strangers_withdrawal => {}
+  for hash in Set.of(if is_whole_notice { noticed } else { listed }) {
+    at = model.claims.find_where(each => each.notice == id and each.hash == hash)
+      else panic("the notice named it")
+    if model.answer(at, reply, sender, claimant) is some(reason) {
+      model.ignored.push(IgnoredReply { date: march(day), reply, notice: id, hash, reason })
     }
   }
 }
 
+// Applies a reply to one claim, or returns why it has no effect.
+fn Model.answer(edit self, at: Int, reply: Reply, sender: Uploader, claimant: Claimant) -> Reason? {
+  before = copy self
+  edit each = @claims[at]
+  if reply is :counter_notice and not before.uploaders(each.hash).has(sender) {
+    return :not_an_uploader
+  }
+
+  if reply is :withdrawal and claimant != each.claimant { return :not_the_claimant }
+
+  match reply {
+    :counter_notice if each.state is :unanswered => {
+      each.state = :waiting
+      each.days_left = before.policy.waiting_days
+    }
+    :suit if each.state is :unanswered | :waiting | :restored | :won => {
+      each.state = :sued
+      each.struck = before.uploaders(each.hash)
+    }
+    :judgment if each.state is not :lost | :withdrawn => {
+      each.state = :lost
+      each.struck = before.uploaders(each.hash)
+    }
+    :dismissal if each.state is :sued | :lost => {
+      each.end(:won, before.day)
+      each.struck = before.uploaders(each.hash, before: before.day)
+    }
+    :withdrawal if each.state is not :withdrawn => {
+      each.end(:withdrawn, before.day)
+      each.struck.clear()
+    }
+    else => return :wrong_stage(before.stage(at))
+  }
+
+  none
+}
+
+fn Model.open_claims(self, hash: Hash) -> List<OpenClaim> {
+  var open = List<OpenClaim>()
+  for at, each in @claims {
+    if each.hash != hash or not each.hides() { continue }
+    open.push(OpenClaim { notice: each.notice, claimant: each.claimant, stage: @stage(at) })
+  }
+
+  open
+}
+
+// For lists whose order nothing promises.
+fn has_each_once<T: Key + Copy>(listed: [T], expected: [T]) -> Bool {
+  Set.of(listed) == Set.of(expected) and Set.of(listed).size == listed.size
+}
+
 fn expect_same(report: Report, model: Model) {
-  expect Set.of(report.hidden_files.map(file => file.hash))
-    == Set.of(hashes.filter(hash => model.is_file_hidden(hash)))
+  expect report.date == march(model.day)
+  expect report.ignored_replies == model.ignored
+
+  claimed = Set.of(model.claims.map(each => each.hash)).keys()
+  expect report.hidden_files.map(file => file.hash)
+    == claimed.filter(hash => model.is_file_hidden(hash))
   for file in report.hidden_files {
     expect file.return_day == model.first_day_without(future => future.is_file_hidden(file.hash))
-    open = model.claims.filter(each => each.hash == file.hash and each.hides())
-    expect file.claims.map(each => each.notice) == open.map(each => each.notice)
+    expect file.claims == model.open_claims(file.hash)
     copies = model.uploads.filter(each => each.hash == file.hash)
-    expect Set.of(file.copies.map(each => each.pack)) == Set.of(copies.map(each => each.pack))
+    expect has_each_once(file.copies, copies.map(each => FileCopy {
+      pack: each.pack,
+      name: each.name,
+    }))
   }
 
   known = Set.of(model.uploads.map(each => each.pack)).keys()
@@ -164,7 +233,7 @@ fn expect_same(report: Report, model: Model) {
       == model.first_day_without(future => future.is_pack_hidden(hidden.pack))
     causes =
       model.uploads.filter(each => each.pack == hidden.pack and model.is_file_hidden(each.hash))
-    expect Set.of(hidden.hidden_files) == Set.of(causes.map(each => each.hash))
+    expect has_each_once(hidden.hidden_files, causes.map(each => each.hash))
   }
 
   active = people.filter(person => model.uploads.any(each => each.uploader == person))
@@ -172,23 +241,26 @@ fn expect_same(report: Report, model: Model) {
   for standing in report.uploaders {
     strikes = model.strikes(standing.uploader)
     expect standing.strikes == strikes
-    expect standing.status.name == ["clear", "warned", "suspended"][min(strikes.size, 2)]
+    expect (standing.status is :clear) == strikes.is_empty()
+    expect (standing.status is :suspended) == (strikes.size >= model.policy.strike_limit)
   }
 }
 
 type Wait = Int where 0 <= it <= 3
+type Limit = Int where 1 <= it <= 4
 
 test "the report agrees with the model after every step of a history" (
   seed: u64,
   waiting_days: Wait,
   counting: policy.Counting,
+  strike_limit: Limit,
   restoration_removes_strike: Bool,
 ) {
   rules = Policy {
     waiting_days,
     counting,
     holidays: Set.of([march(holiday)]),
-    strike_limit: 2,
+    strike_limit,
     restoration_removes_strike,
   }
 
