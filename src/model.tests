@@ -3,6 +3,8 @@
 import random
 import time { Date }
 import ./archive { Archive, IgnoredReply, Reason }
+import ./events { Event, Hashes }
+import ./history
 import ./names { Claimant, Hash, NoticeId, Pack, Uploader }
 import ./policy { Policy }
 import ./report { FileCopy, OpenClaim, Report }
@@ -108,28 +110,30 @@ fn Model.strikes(self, uploader: Uploader) -> List<NoticeId> {
 
 fn pick<T: Copy>(edit rng: random.Rng, choices: [T]) -> T { choices[rng.below(choices.size)] }
 
-fn add_upload(edit rng: random.Rng, edit model: Model, edit archive: Archive) {
+fn add_upload(edit rng: random.Rng, edit model: Model) -> Event {
   (uploader, pack, hash) = (pick(edit rng, people), pick(edit rng, packs), pick(edit rng, hashes))
   name = pick(edit rng, file_names)
-  archive.record(upload(model.day, uploader, pack, hash, name))
   model.uploads.push(ModelUpload { uploader, pack, hash, name, day: model.day })
   for edit each in model.claims {
     if each.hash == hash and each.hides() { each.struck.add(uploader) }
   }
+
+  upload(model.day, uploader, pack, hash, name)
 }
 
 fn spelled(files: [Hash]) -> Text { files.map(hash => Text(hash)).join(" ") }
 
-fn add_notice(edit rng: random.Rng, edit model: Model, edit archive: Archive) {
+fn add_notice(edit rng: random.Rng, edit model: Model) -> Event {
   (id, claimant) = (NoticeId("N{model.claims.size}"), pick(edit rng, claimants))
   files = List.filled_by(1 + rng.below(3), _ => pick(edit rng, hashes))
-  archive.record(notice(model.day, id, spelled(files), claimant))
   for hash in Set.of(files) {
     model.claims.push(ModelClaim { notice: id, claimant, hash, struck: model.uploaders(hash) })
   }
+
+  notice(model.day, id, spelled(files), claimant)
 }
 
-fn add_reply(edit rng: random.Rng, edit model: Model, edit archive: Archive) {
+fn add_reply(edit rng: random.Rng, edit model: Model) -> Event {
   (day, id) = (model.day, pick(edit rng, model.claims).notice)
   reply = if rng.below(3) == 0 { Reply.counter_notice } else { pick(edit rng, Reply.all) }
   (sender, claimant) = (pick(edit rng, people), pick(edit rng, claimants))
@@ -137,21 +141,21 @@ fn add_reply(edit rng: random.Rng, edit model: Model, edit archive: Archive) {
   noticed = model.claims.filter(each => each.notice == id).map(each => each.hash)
   listed = List.filled_by(1 + rng.below(2), _ => pick(edit rng, noticed))
   is_whole_notice = reply is not :counter_notice and rng.below(2) == 0
-  files = if is_whole_notice { "" } else { spelled(listed) }
-  archive.record(match reply {
-    :counter_notice => counter(day, id, sender, files)
-    :suit => suit(day, id, files)
-    :judgment => judgment(day, id, files)
-    :dismissal => dismissal(day, id, files)
-    :withdrawal => withdrawal(day, id, files, claimant)
-  })
-
   for hash in Set.of(if is_whole_notice { noticed } else { listed }) {
     at = model.claims.find_where(each => each.notice == id and each.hash == hash)
       else panic("the notice named it")
     if model.answer(at, reply, sender, claimant) is some(reason) {
       model.ignored.push(IgnoredReply { date: march(day), reply, notice: id, hash, reason })
     }
+  }
+
+  files = if is_whole_notice { "" } else { spelled(listed) }
+  match reply {
+    :counter_notice => counter(day, id, sender, files)
+    :suit => suit(day, id, files)
+    :judgment => judgment(day, id, files)
+    :dismissal => dismissal(day, id, files)
+    :withdrawal => withdrawal(day, id, files, claimant)
   }
 }
 
@@ -249,31 +253,88 @@ fn expect_same(report: Report, model: Model) {
 type Wait = Int where 0 <= it <= 3
 type Limit = Int where 1 <= it <= 4
 
-test "the report agrees with the model after every step of a history" (
-  seed: u64,
+data Rules {
   waiting_days: Wait,
   counting: policy.Counting,
   strike_limit: Limit,
   restoration_removes_strike: Bool,
-) {
-  rules = Policy {
-    waiting_days,
-    counting,
+}
+
+fn Rules.policy(self) -> Policy {
+  Policy {
+    waiting_days: @waiting_days,
+    counting: @counting,
     holidays: Set.of([march(holiday)]),
-    strike_limit,
-    restoration_removes_strike,
+    strike_limit: @strike_limit,
+    restoration_removes_strike: @restoration_removes_strike,
+  }
+}
+
+// Makes something happen in the model and returns it, or else lets a day pass.
+fn step(edit rng: random.Rng, edit model: Model) -> Event? {
+  match rng.below(12) {
+    0 => return add_notice(edit rng, edit model)
+    1 | 2 => return add_upload(edit rng, edit model)
+    3..=7 if not model.claims.is_empty() => return add_reply(edit rng, edit model)
+    else => model.next_day()
   }
 
-  var rng = random.new(seed), model = Model { policy: rules }, archive = Archive.new(rules)
-  while model.day <= 20 {
-    match rng.below(12) {
-      0 => add_notice(edit rng, edit model, edit archive)
-      1 | 2 => add_upload(edit rng, edit model, edit archive)
-      3..=7 if not model.claims.is_empty() => add_reply(edit rng, edit model, edit archive)
-      else => model.next_day()
-    }
+  none
+}
 
+test "the report agrees with the model after every step of a history" (seed: u64, rules: Rules) {
+  var rng = random.new(seed), model = Model { policy: rules.policy() }
+  var archive = Archive.new(rules.policy())
+  while model.day <= 20 {
+    if step(edit rng, edit model) is some(event) { archive.record(event) }
     archive.advance_to(march(model.day))
     expect_same(Report.of(archive), model)
+  }
+}
+
+// Writes an event as README.md describes it, without the library's own JSON formats.
+fn as_line(event: Event) -> Text {
+  members = match event.action {
+    :upload(each) => "'type':'upload','uploader':'{each.uploader}','pack':'{each.pack}',"
+      + "'name':'{each.name}','hash':'{each.hash}'"
+    :notice(each) =>
+      "'type':'notice','id':'{each.id}','claimant':'{each.claimant}'{listing(each.files)}"
+    :counter_notice(each) => "'type':'counter_notice','notice':'{each.notice}',"
+      + "'uploader':'{each.uploader}'{listing(each.files)}"
+    :withdrawal(each) => "'type':'withdrawal','notice':'{each.notice}',"
+      + "'claimant':'{each.claimant}'{listing(each.files)}"
+    :suit(each) => "'type':'suit','notice':'{each.notice}'{listing(each.files)}"
+    :judgment(each) => "'type':'judgment','notice':'{each.notice}'{listing(each.files)}"
+    :dismissal(each) => "'type':'dismissal','notice':'{each.notice}'{listing(each.files)}"
+  }
+
+  "\{'date':'{event.date}',{members}}".replace("'", `"`)
+}
+
+fn listing(files: Hashes?) -> Text {
+  listed = files else return ""
+  ",'files':[" + listed.map(hash => "'{hash}'").join(",") + "]"
+}
+
+const line_ends: List<Text> = ["\n", "\r\n", "\n\n", "\n \t\r\n"]
+
+test "a written history's report agrees with the model on each day" (seed: u64, rules: Rules) {
+  var rng = random.new(seed), model = Model { policy: rules.policy() }
+  var text = "", evenings = List<Model>()
+  while model.day <= 20 {
+    before = copy model
+    if step(edit rng, edit model) is some(event) {
+      line = as_line(event)
+      text.add(if rng.below(2) == 0 { line } else { line.replace("bb", "Bb") })
+      text.add(pick(edit rng, line_ends))
+    } else {
+      evenings.push(before)
+    }
+  }
+
+  // The last line needn't have an end.
+  written = if rng.below(2) == 0 { text[..] } else { text.trim_end() }
+  for evening in evenings {
+    expect_same(history.report_on(march(evening.day), rules.policy(), written), evening)
   }
 }
