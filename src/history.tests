@@ -46,10 +46,22 @@ test "a report covers its own day, and none after it" {
   expect report_on(march(9), ten_days(), "").date == march(9)
 }
 
+test "a report can be for the first or the last day of the calendar" {
+  history = "{uploaded}\n{noticed}"
+  expect report_on(samples.day("0000-01-01"), ten_days(), history).uploaders.is_empty()
+  expect report_on(samples.day("9999-12-31"), ten_days(), history).hidden_packs.size == 1
+}
+
 test "a mistake is reported with its line, even after the report's day" {
   expect problem([uploaded, "", noticed, noticed]) == "line 4: there is already a notice N1"
   expect problem([noticed, uploaded])
     == "line 2: 2026-03-01 is out of order, since the history has reached 2026-03-02"
+  expect problem([noticed, `{"date":"2026-03-03","type":"suit","notice":"N1","files":["aa","bb"]}`])
+    == "line 2: notice N1 doesn't name the file bb"
+  last_minute =
+    `{"date":"9999-12-31","type":"counter_notice","notice":"N1","uploader":"ann","files":["aa"]}`
+  expect problem([uploaded, noticed, last_minute])
+    == "line 3: the waiting period would run past the year 9999"
   expect problem([uploaded.replace("AA", "logo")])
     == `line 1: "hash": must be a hash in hexadecimal digits`
   expect problem([uploaded, noticed.replace("files", "file")])

@@ -41,3 +41,19 @@ test "bad input prints no report" with scenarios {
     expect run_command("policy history") == refusal(1, `policy: "strike_limit": must be at least 1`)
   })
 }
+
+test "the policy's optional fields are read, and a misspelled one is refused" with scenarios {
+  with_example(() => {
+    command = "policy history --on 2026-03-18"
+    expect run_command(command).stdout.contains("ann: warned, 1 strike (N1)")
+
+    required = `"waiting_days":10,"counting":"business_days","strike_limit":2`
+    write_file("policy", "\{{required}," + `"restoration_removes_strike":true}`)
+    expect run_command(command).stdout.contains("ann: clear")
+
+    // Skipping it would cut the claimant's wait short.
+    write_file("policy", "\{{required}," + `"holiday":["2026-03-09"]}`)
+    expect run_command(command)
+      == refusal(1, "policy: line 1: holiday isn't allowed here. Did you mean holidays?")
+  })
+}

@@ -1,4 +1,4 @@
-import ./samples { counter, dismissal, judgment, notice, replayed, upload, withdrawal }
+import ./samples { counter, dismissal, judgment, notice, replayed, suit, upload, withdrawal }
 
 test "a report as text" {
   archive = replayed([
@@ -36,6 +36,21 @@ test "a report as text" {
       2026-03-04 withdrawal on N1 for aa: the sender isn't the notice's claimant
     """
   expect as_text(Report.of(archive)) == expected + "\n"
+}
+
+test "each stage is described" {
+  report = Report.of(replayed([
+    notice(1, "N1", "aa bb cc dd"),
+    suit(2, "N1", "bb cc"),
+    dismissal(3, "N1", "cc"),
+    withdrawal(4, "N1", "dd"),
+    dismissal(5, "N1", "cc dd"),
+  ]))
+  text = as_text(report)
+  expect text.contains("aa: no return date\n    notice N1 from Studio: unanswered\n")
+  expect text.contains("bb: no return date\n    notice N1 from Studio: in court\n")
+  expect text.contains("dismissal on N1 for cc: the claim was dismissed on 2026-03-03\n")
+  expect text.contains("dismissal on N1 for dd: the claim was withdrawn on 2026-03-04\n")
 }
 
 test "a name can't forge a line" {

@@ -26,3 +26,9 @@ test "a file returns with its last claim, and a pack with its last file" {
   expect of_file(archive, "aa") == :shown
   expect of_pack(archive, "art") == :hidden_indefinitely
 }
+
+test "a file or a pack that the history never mentions isn't hidden" {
+  archive = replayed([upload(1, "ann", "art", "aa"), notice(1, "N1", "aa")])
+  expect of_file(archive, "bb") == :shown and not archive.is_file_hidden("bb")
+  expect of_pack(archive, "mix") == :shown and not archive.is_pack_hidden("mix")
+}
