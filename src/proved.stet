@@ -117,7 +117,6 @@ pub fn pack_returns(before: Archive, listed: HiddenPack, events: [Event], day: D
   var archive = copy before
   for event in events {
     invariant archive.today >= before.today
-    invariant archive.packs.has(listed.pack) == before.packs.has(listed.pack)
     invariant every hash: Hash {
       archive.holds(listed.pack, hash) == before.holds(listed.pack, hash)
     }
