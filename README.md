@@ -67,28 +67,70 @@ pub fn replay(take policy: Policy, events: [Event], today: Date) -> Report {
 
 For single answers there are `archive.is_file_hidden`, `archive.is_pack_hidden`,
 `visibility.of_file`, `visibility.of_pack` and `strikes.by_uploader`. Make a hash with `Hash.read`.
+src/proved.stet and src/plain_replay.stet are only there for the proofs.
 
 ## What's proved
 
-- A file is hidden exactly when a claim against it is open, and a pack exactly when it holds such a
-  file. The report's lists of hidden files and packs are exactly those, and no pack that it lists as
-  shown has such a file.
-- Given dates in order, a new notice always opens a claim against each of its files, and an upload
-  always reaches its pack. An upload changes no claim.
-- An event changes no claim but those that it names, and a refused event changes nothing.
+The proofs run from the events on a history's lines to the `Report`, for calls that return. They
+don't rule out a panic, or running out of memory.
+
+**Replaying a history**
+
+- `history.report_on` gives the report for the end of the day that it's asked for, from every event
+  up to then and none after. It fails only if a line has a mistake, and then with the number of the
+  first such line. That takes the JSON reader's word for what each line says.
+- `Archive.record` accepts every event but the mistakes listed above, and a counter notice whose
+  wait would run past the year 9999. A refused event changes nothing.
+- An upload adds its own pack, file, name and uploader, and nothing else. Nothing removes them, or
+  changes the day of an uploader's first upload of a file. An upload changes no claim.
+- A notice opens a claim against each of its files, and keeps its claimant. An event changes no
+  claim but those that it names, and a reply moves each of those as the table above says.
+
+**Claims and waits**
+
 - Only an uploader of the file can start a wait, and only once for each claim. Only the claimant can
-  withdraw. A suit or a judgment leaves a claim open with no end date, unless it was withdrawn.
-- A wait holds exactly the policy's number of counted days, and never fewer calendar days.
-- If nothing more happens, a file or a pack returns on just the day that `visibility` gives.
-- The claimant can always withdraw a whole notice, and nobody then has a strike from it. An
-  uploader's strikes are a set of notices, so none counts twice.
+  withdraw, and a withdrawn claim never reopens. A suit or a judgment leaves any other claim open
+  with no end date.
+- A claim ends only by its claimant's withdrawal, by a dismissal while it's before a court, or when
+  the whole wait has passed after a counter notice.
+- A wait holds exactly the policy's number of counted days, and the claim ends the very next day,
+  even if that's a weekend or a holiday. Business days are Monday to Friday, less the holidays.
+
+**The report**
+
+- Its hidden files are exactly those with an open claim, and its hidden packs exactly those that
+  hold one. Every other pack is listed as shown.
+- It gives each hidden file's open claims, with their claimants and stages, and its names in every
+  pack. It gives each hidden pack's hidden files. None is missing, and none is made up.
+- If nothing more happens, a file or a pack returns on just the day given, or never if there's none.
+- Each uploader has one standing. It lists exactly the notices that count against them, once each,
+  and its status follows from their number and the strike limit. A notice counts if it has a claim
+  against a file of theirs that is open, or that ended without a withdrawal after the day they first
+  uploaded it, unless the policy removes that strike.
+
+**Whatever events come later** (src/proved.stet)
+
+- While a claim is before a court or in its wait, later reports hide its file and show no pack that
+  has it, old or new, unless the claim is withdrawn or dismissed.
+- A file is back by the day that a report gave, unless a notice, a suit or a judgment comes first.
+  So is a pack, unless it also gets an upload.
+- The claimant can always withdraw a whole notice, given a date in order, and no later report has a
+  strike from it.
 
 ## What's only tested
 
-- Which days are business days, and that valid replies other than a whole withdrawal are accepted.
-- Keeping track of who uploaded each file and when, and the strikes that stay after a claim ends.
-- The rest of the report: its reasons, dates, shown packs, standings and replies with no effect.
-- Reading the policy and the history, and printing.
+- Reading a line or the policy from JSON, including that a hash means the same in either case, and
+  the wording of mistakes.
+- Which replies are listed as having no effect, and why.
+- The order of the report's lists, and that they repeat no file, pack, claim or copy.
+- Printing the report as text or JSON, and the command's options and exit codes.
 
-Besides examples, the tests compare reports on random histories with a day-by-day model, and run a
-history of 160,000 events (40 MB), which takes about half a second and 250 MB.
+Besides examples, the tests compare whole reports on random histories with a day-by-day model, both
+event by event and through `report_on` from JSON Lines. They also run a history of 160,000 events
+(40 MB), which takes about half a second and 250 MB.
+
+## What's checked at run time
+
+Names aren't blank, a hash is hexadecimal, a list of files isn't empty, and a strike limit is at
+least 1. The readers refuse anything else, and a library caller that builds such a value gets a
+panic.
