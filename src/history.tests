@@ -78,3 +78,17 @@ test "a damaged history is read or refused, without a panic" (position: u16, new
     return
   }
 }
+
+test "a file doesn't escape a claim by a hash of another length" {
+  // These are the SHA-1 and the MD5 of the text "a". The MD5 begins with a zero.
+  (sha1, md5) = ("86f7e437faa5a7fce15d1ddcb9eaeaea377667b8", "0cc175b9c0f1b6a831c399e269772661")
+  expect problem([uploaded.replace("AA", sha1), noticed.replace("aa", md5)])
+    == "line 2: the hash {md5} has 32 digits, but the history's first hash has 40"
+
+  reuploaded = uploaded.replace("03-01", "03-03").replace("art", "fresh").replace("AA", md5[1..])
+  expect problem([noticed.replace("aa", md5), reuploaded])
+    == "line 2: the hash {md5[1..]} has 31 digits, but the history's first hash has 32"
+
+  expect problem([noticed.replace(`"aa"`, `"aa","b"`)])
+    == "line 1: the hash b has 1 digit, but the history's first hash has 2"
+}
