@@ -22,6 +22,12 @@ pub type Archive {
     (@stage(id, hash) is not none) == (@notices.get(id) is some(notice) and notice.files.has(hash))
   }
 
+  // A claim can reach any pack's file. It would miss one whose hash had another length, since that
+  // hash was cut short or came from another function.
+  claim every id: NoticeId, claimed: Hash, pack: Pack, held: Hash {
+    if @stage(id, claimed) is not none and @holds(pack, held) { claimed.digits() == held.digits() }
+  }
+
 // A reply that had no effect on one claim. It may still have had one on the others that it named.
 pub data IgnoredReply { date: Date, reply: Reply, notice: NoticeId, hash: Hash, reason: Reason }
 

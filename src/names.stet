@@ -13,6 +13,8 @@ fn is_lower_hex(text: Str) -> Bool {
   not text.is_empty() and text.bytes.all(digit => digit is '0'..='9' | 'a'..='f')
 }
 
+pub fn Hash.digits(self) -> Size { Text(self).size }
+
 pub Hash is Shown {
   fn text(self) -> Text { Text(self) }
 }
