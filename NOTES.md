@@ -15,7 +15,8 @@ SPEC.md is a short brief. Each question has the answer that the program gives to
    greater harm. It then strikes those who uploaded the file meanwhile, as a new notice would.
    A withdrawn claim never reopens.
 5. **Can a pack hold another pack?** No. The archive has to list each file inside a nested bundle as
-   an upload, and to use one hash function throughout, or a claim can't follow the file there.
+   an upload, and to use one hash function throughout, or a claim can't follow the file there. A hash
+   of another length is refused, but one from another function of the same length can't be noticed.
 6. **Can an upload keep a pack hidden past its return day?** Yes, if it adds a file that is under a
    claim, since rule 2 comes before rule 6. Anyone's upload can: the history doesn't say who owns a
    pack, so the archive has to decide who may add to one.

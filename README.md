@@ -43,8 +43,8 @@ A file is hidden while any claim against it is open, and a pack while any of its
 
 Leaving out `files`? means all of the notice's files. A reply from the wrong sender, or at the wrong
 stage, is listed in the report as having no effect. A date out of order, a repeated or unknown
-notice, a file that its notice didn't name, or an unknown field is a mistake, even after the `--on`
-day.
+notice, a file that its notice didn't name, a hash of another length than the history's first, or an
+unknown field is a mistake, even after the `--on` day.
 
 ## The library
 
@@ -83,6 +83,7 @@ don't rule out a panic, or running out of memory.
   wait would run past the year 9999. A refused event changes nothing.
 - An upload adds its own pack, file, name and uploader, and nothing else. Nothing removes them, or
   changes the day of an uploader's first upload of a file. An upload changes no claim.
+- The hashes in all packs and claims have one length.
 - A notice opens a claim against each of its files, and keeps its claimant. An event changes no
   claim but those that it names, and a reply moves each of those as the table above says.
 

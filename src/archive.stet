@@ -16,6 +16,7 @@ pub type Archive {
   // Who has uploaded each file, and when they first did.
   pub readonly uploaders: Map<Hash, Map<Uploader, Date>> = Map(),
   pub readonly ignored: List<IgnoredReply> = [],
+  pub readonly hash_digits: Size? = none,  // The length of the history's first hash.
 }
   // There is one claim for each file of each notice. None is lost, and none comes from nowhere.
   claim every id: NoticeId, hash: Hash {
@@ -24,8 +25,12 @@ pub type Archive {
 
   // A claim can reach any pack's file. It would miss one whose hash had another length, since that
   // hash was cut short or came from another function.
-  claim every id: NoticeId, claimed: Hash, pack: Pack, held: Hash {
-    if @stage(id, claimed) is not none and @holds(pack, held) { claimed.digits() == held.digits() }
+  claim every id: NoticeId, hash: Hash {
+    if @stage(id, hash) is not none { @hash_digits == hash.digits() }
+  }
+
+  claim every pack: Pack, hash: Hash {
+    if @holds(pack, hash) { @hash_digits == hash.digits() }
   }
 
 // A reply that had no effect on one claim. It may still have had one on the others that it named.
@@ -39,6 +44,7 @@ pub type Mistake =
   | repeated_notice(NoticeId)
   | unknown_notice(NoticeId)
   | file_not_in_notice(NoticeId, Hash)
+  | wrong_hash_length(Hash, expected: Size)
   | endless_wait
 
 Mistake is Shown {
@@ -48,6 +54,9 @@ Mistake is Shown {
       :repeated_notice(id) => "there is already a notice {id}"
       :unknown_notice(id) => "there is no notice {id}"
       :file_not_in_notice(id, hash) => "notice {id} doesn't name the file {hash}"
+      :wrong_hash_length(hash, expected) =>
+        "the hash {hash} has {hash.digits().with_noun("digit", "digits")}, "
+          + "but the history's first hash has {expected}"
       :endless_wait => "the waiting period would run past the year 9999"
     }
   }
@@ -56,7 +65,7 @@ Mistake is Shown {
 pub fn Archive.new(take policy: Policy) -> Archive {
   claim identical(result.policy, old policy)
   claim result.notices.is_empty() and result.claims.is_empty() and result.ignored.is_empty()
-  claim result.packs.is_empty() and result.uploaders.is_empty()
+  claim result.packs.is_empty() and result.uploaders.is_empty() and result.hash_digits is none
 
   // No history starts too early for it.
   claim every day: Date { result.today <= day }
@@ -92,8 +101,15 @@ pub fn Archive.record(edit self, event: Event) {
     if (old self).holds(pack, hash) { @holds(pack, hash) }
   }
 
-  claim if event.action is :upload(upload) and event.date >= old @today {
+  claim if event.action is :upload(upload)
+      and event.date >= old @today
+      and event.action.has_hashes_of(old @hash_digits) {
     succeeds and @holds(upload.pack, upload.hash) and @has_uploaded(upload.uploader, upload.hash)
+  }
+
+  // The first hash sets the length of all the rest.
+  claim if succeeds {
+    @hash_digits == (old @hash_digits else event.action.hash_digits())
   }
 
   // Only an upload changes the packs or the uploaders, and only a notice adds to the notices.
@@ -147,7 +163,8 @@ pub fn Archive.record(edit self, event: Event) {
   // A new notice always opens a claim against each of its files.
   claim if event.action is :notice(notice)
       and event.date >= old @today
-      and not (old @notices).has(notice.id) {
+      and not (old @notices).has(notice.id)
+      and event.action.has_hashes_of(old @hash_digits) {
     succeeds and every hash in notice.files { @stage(notice.id, hash) == Stage.noticed }
   }
 
@@ -215,7 +232,7 @@ pub fn Archive.record(edit self, event: Event) {
 // Says whether an event could come next in a real history. Its sender and the stages of its claims
 // don't matter here, since a reply that has no effect is still recorded.
 pub spec fn Archive.is_valid(self, event: Event) -> Bool {
-  event.date >= @today and match event.action {
+  event.date >= @today and event.action.has_hashes_of(@hash_digits) and match event.action {
     :upload(_) => true
     :notice(notice) => not @notices.has(notice.id)
     :counter_notice(counter) =>
@@ -242,6 +259,9 @@ spec fn Archive.is_mistake_in(self, event: Event, mistake: Mistake) -> Bool {
     :repeated_notice(id) => event.action is :notice(notice) and notice.id == id and @notices.has(id)
     :unknown_notice(id) => event.action.replies_to() == id and not @notices.has(id)
     :file_not_in_notice(id, hash) => event.action.is_about(id, hash) and @stage(id, hash) is none
+    :wrong_hash_length(hash, expected) => event.action.brings(hash)
+      and hash.digits() != expected
+      and (@hash_digits else event.action.hash_digits()) == expected
     :endless_wait => event.action is :counter_notice(_) and @policy.return_day(event.date) is none
   }
 }
@@ -286,6 +306,8 @@ spec fn Archive.is_claimant(self, withdrawal: Withdrawal) -> Bool {
 }
 
 fn Archive.add_upload(edit self, upload: Upload, date: Date) {
+  @hash_digits = @common_length([upload.hash])
+
   edit contents = @packs.get_or_insert(upload.pack, Map())
   contents.get_or_insert(upload.hash, Set()).add(upload.name)
 
@@ -296,6 +318,7 @@ fn Archive.add_upload(edit self, upload: Upload, date: Date) {
 fn Archive.add_notice(edit self, notice: Notice) {
   if @notices.has(notice.id) { fail Mistake.repeated_notice(notice.id) }
 
+  @hash_digits = @common_length(notice.files)
   @notices[notice.id] = notice
   for at, hash in notice.files {
     invariant every id: NoticeId, file: Hash {
@@ -309,6 +332,20 @@ fn Archive.add_notice(edit self, notice: Notice) {
 
     @claims.get_or_insert(hash, Map()).set(notice.id, :noticed)
   }
+}
+
+// Returns the length that every hash in the history has to have, and fails unless these do.
+fn Archive.common_length(self, hashes: Hashes) -> Size {
+  claim if succeeds {
+    every hash in hashes { hash.digits() == result }
+  }
+
+  expected = @hash_digits else hashes[0].digits()
+  for hash in hashes {
+    if hash.digits() != expected { fail Mistake.wrong_hash_length(hash, expected) }
+  }
+
+  expected
 }
 
 fn Archive.add_reply(edit self, event: Event, reply: Reply, notice: NoticeId, listed: Hashes?) {

@@ -35,10 +35,20 @@ test "a mistake in the history changes nothing" {
   expect archive.record(upload(1, "ann", "art", "aa")) fails :out_of_order(_, _)
   expect archive.record(suit(3, "N2")) fails :unknown_notice(_)
   expect archive.record(withdrawal(3, "N1", "aa bb")) fails :file_not_in_notice(_, _)
+  expect archive.record(
+    each(upload(3, "ann", "art", "a"), notice(3, "N2", "bb ccc"))
+  ) fails :wrong_hash_length(_, 2)
   last_minute = Event { ..counter(3, "N1", "ann", "aa"), date: day("9999-12-31") }
   expect archive.record(last_minute) fails :endless_wait
   expect archive.advance_to(march(1)) fails :out_of_order(_, _)
   expect archive == before
+}
+
+test "a first notice that is refused doesn't set the length of hashes" {
+  var archive = replayed([])
+  expect archive.record(notice(1, "N1", "a bb")) fails :wrong_hash_length(_, 1)
+  archive.record(notice(1, "N1", "aa bb"))
+  expect archive.hash_digits == 2
 }
 
 // Ann's pack has two files, and one notice names both.

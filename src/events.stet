@@ -48,6 +48,32 @@ pub spec fn Action.is_about(self, id: NoticeId, hash: Hash) -> Bool {
   }
 }
 
+// Says whether an event brings a file into the history. A reply only refers to earlier ones.
+pub spec fn Action.brings(self, hash: Hash) -> Bool {
+  match self {
+    :upload(upload) => upload.hash == hash
+    :notice(notice) => notice.files.has(hash)
+    else => false
+  }
+}
+
+// The length of the first hash that an event brings, or none for a reply.
+pub spec fn Action.hash_digits(self) -> Size? {
+  match self {
+    :upload(upload) => upload.hash.digits()
+    :notice(notice) => notice.files[0].digits()
+    else => none
+  }
+}
+
+// Says whether the hashes that an event brings all have one length, which is `digits` if that's
+// set.
+pub spec fn Action.has_hashes_of(self, digits: Size?) -> Bool {
+  every hash: Hash {
+    if @brings(hash) { (digits else @hash_digits()) == hash.digits() }
+  }
+}
+
 // The notice that a reply answers, or none for an upload or a notice.
 pub spec fn Action.replies_to(self) -> NoticeId? {
   match self {

@@ -4,7 +4,9 @@ import json { Json }
 import time { Date }
 import ./archive { Archive }
 import ./events { Action, Event }
-import ./plain_replay { archive_after, can_follow, has_notices_of, is_report_on, report_at }
+import ./plain_replay {
+  archive_after, can_follow, has_notices_of, hash_digits_in, is_report_on, report_at,
+}
 import ./policy { Policy }
 import ./report { Report }
 
@@ -66,7 +68,7 @@ pub fn report_on(day: Date, take policy: Policy, history: [u8]) -> Report fails 
     invariant 0 <= number <= lines.size and _rest.remaining() == lines[number..]
     invariant every at in 0..number { is_good_line(lines, at, old policy) }
     invariant identical(archive.policy, old policy)
-    invariant has_notices_of(archive, done)
+    invariant has_notices_of(archive, done) and archive.hash_digits == hash_digits_in(done)
     invariant every event in done { event.date <= archive.today }
     invariant if done.last() is some(latest) {
       archive.today == latest.date

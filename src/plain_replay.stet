@@ -31,7 +31,7 @@ pub spec fn is_report_on(report: Report, day: Date, policy: Policy, events: [Eve
 // Says whether an event could follow some earlier ones in a real history.
 pub spec fn can_follow(event: Event, earlier: [Event], policy: Policy) -> Bool {
   is_in_order = every each in earlier { each.date <= event.date }
-  is_in_order and match event.action {
+  is_in_order and event.action.has_hashes_of(hash_digits_in(earlier)) and match event.action {
     :upload(_) => true
     :notice(notice) => notice_in(earlier, notice.id) is none
     :counter_notice(counter) => is_noticed(earlier, counter.notice, counter.files)
@@ -57,13 +57,19 @@ pub spec fn notice_in(events: [Event], id: NoticeId) -> Notice? {
   notice_in(events[..events.size - 1], id)
 }
 
+// The length of the first hash that any of these events brings.
+pub spec fn hash_digits_in(events: [Event]) -> Size? {
+  last = events.last() else return none
+  hash_digits_in(events[..events.size - 1]) else last.action.hash_digits()
+}
+
 // Says whether an archive has what decides which event may follow `earlier`.
 pub spec fn has_notices_of(archive: Archive, earlier: [Event]) -> Bool {
   every id: NoticeId { archive.notices.get(id) == notice_in(earlier, id) }
 }
 
 pub proof fn valid_events_follow(archive: Archive, earlier: [Event], event: Event) {
-  require has_notices_of(archive, earlier)
+  require has_notices_of(archive, earlier) and archive.hash_digits == hash_digits_in(earlier)
   require (archive.today <= event.date) == every each in earlier { each.date <= event.date }
 
   claim archive.is_valid(event) == can_follow(event, earlier, archive.policy)
