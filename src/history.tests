@@ -74,9 +74,13 @@ test "a damaged history is read or refused, without a panic" (position: u16, new
   index = Int(position) % history.size
   if new_byte is some(byte) { history[index] = byte } else { history.truncate(index) }
   _ = report_on(march(1), ten_days(), history) catch e {
-    expect 1 <= e.number <= 2
+    expect 1 <= e.number <= history.split('\n').count()
     return
   }
+}
+
+test "a line break in place of a line's first byte moves the mistake to the next line" {
+  expect problem([uploaded, "\n{noticed[1..]}"]).starts_with("line 3: ")
 }
 
 test "a file doesn't escape a claim by a hash of another length" {
