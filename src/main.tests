@@ -57,3 +57,12 @@ test "the policy's optional fields are read, and a misspelled one is refused" wi
       == refusal(1, "policy: line 1: holiday isn't allowed here. Did you mean holidays?")
   })
 }
+
+test "a policy may list a holiday twice" with scenarios {
+  with_example(() => {
+    expected = run_command("policy history --on 2026-03-10")
+    required = `"waiting_days":10,"counting":"business_days","strike_limit":2`
+    write_file("policy", "\{{required}," + `"holidays":["2026-03-09","2026-03-09"]}`)
+    expect run_command("policy history --on 2026-03-10") == expected
+  })
+}
