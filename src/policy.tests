@@ -1,4 +1,4 @@
-import ./samples { day }
+import ./samples { day, march }
 
 fn waiting(waiting_days: Size, counting: Counting, holidays: [Str] = []) -> Policy {
   Policy {
@@ -31,6 +31,18 @@ test "a holiday adds a day only if it would have been a business day of the wait
 
   outside = ["2026-03-02", "2026-03-07", "2026-03-17"]
   expect waiting(10, :business_days, outside).return_day(monday) == day("2026-03-17")
+}
+
+type DayInMarch = Int where 1 <= it <= 31
+
+test "any list of holidays is read, and takes just its own days off" (listed: List<DayInMarch>) {
+  holidays = json.encode(listed.map(number => "{march(number)}"))
+  policy = json.decode_strict<Policy>(
+    `{"waiting_days":1,"counting":"business_days","strike_limit":1,"holidays":` + holidays + "}"
+  )
+  for number in 1..=31 {
+    expect policy.counts(march(number)) == (number % 7 >= 2 and not listed.has(number))
+  }
 }
 
 test "a wait that outlasts the calendar has no return day" {
