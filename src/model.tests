@@ -264,7 +264,7 @@ fn Rules.policy(self) -> Policy {
   Policy {
     waiting_days: @waiting_days,
     counting: @counting,
-    holidays: Set.of([march(holiday)]),
+    holidays: [march(holiday)],
     strike_limit: @strike_limit,
     restoration_removes_strike: @restoration_removes_strike,
   }

@@ -8,7 +8,7 @@ pub type StrikeLimit = Int where it >= 1
 pub data Policy {
   waiting_days: Size,  // How long a claimant has to go to court after a counter notice.
   counting: Counting,
-  holidays: Set<Date> = Set(),  // These aren't business days. Calendar days include them.
+  holidays: List<Date> = [],  // These aren't business days. Calendar days include them.
   strike_limit: StrikeLimit,  // An uploader with this many strikes is suspended.
   restoration_removes_strike: Bool = false,  // Whether a finished wait or a dismissal does.
 }

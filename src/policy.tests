@@ -1,12 +1,7 @@
 import ./samples { day, march }
 
 fn waiting(waiting_days: Size, counting: Counting, holidays: [Str] = []) -> Policy {
-  Policy {
-    waiting_days,
-    counting,
-    holidays: Set.of(holidays.map(text => day(text))),
-    strike_limit: 3,
-  }
+  Policy { waiting_days, counting, holidays: holidays.map(text => day(text)), strike_limit: 3 }
 }
 
 test "the file returns the day after the last day of the wait" {
