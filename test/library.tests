@@ -1,0 +1,52 @@
+// Uses the library as another project would, with only what takedowns.stet gives it.
+import json
+import takedowns { Archive, Event, Hash, Notice, Policy, Report, Upload }
+import time { Date }
+
+const example_policy: [u8] = embed "../example/policy.json"
+const example_history: [u8] = embed "../example/history.jsonl"
+const example_report: [u8] = embed "../example/report.txt"
+
+fn march(number: Int) -> Date { Date.of(2026, 3, number) else panic("March has that day") }
+
+// This is the example in README.md.
+fn replay(take policy: Policy, events: [Event], today: Date) -> Report {
+  var archive = Archive.new(policy)
+  for event in events { archive.record(event) }
+  archive.advance_to(today)
+  Report.of(archive)
+}
+
+test "a caller can replay a written history" {
+  policy = json.decode_strict<Policy>(example_policy)
+  report = takedowns.report_on(march(10), policy, example_history)
+  expect takedowns.as_text(report).bytes == example_report
+  expect takedowns.report_on(march(10), policy, "\nnonsense") fails takedowns.BadLine {
+    number: 2,
+    ..,
+  }
+}
+
+test "a caller can record its own events, and ask about them" {
+  policy = Policy { waiting_days: 10, counting: :calendar_days, strike_limit: 2 }
+  hash = Hash.read("AA") else panic("that's a hash")
+  events: List<Event> = [
+    Event {
+      date: march(1),
+      action: :upload(Upload { uploader: "ann", pack: "art", name: "logo.png", hash }),
+    },
+    Event {
+      date: march(2),
+      action: :notice(Notice { id: "N1", claimant: "Studio", files: [hash] }),
+    },
+  ]
+  expect replay(policy, events, march(3)).hidden_files.map(file => file.hash) == [hash]
+  expect replay(policy, events, march(1)) fails takedowns.Mistake.out_of_order(_, _)
+
+  var archive = Archive.new(policy)
+  for event in events { archive.record(event) }
+  expect archive.is_file_hidden(hash) and archive.is_pack_hidden("art")
+  expect takedowns.file_visibility(archive, hash) == :hidden_indefinitely
+  expect takedowns.pack_visibility(archive, "art") == :hidden_indefinitely
+  expect takedowns.strikes_by_uploader(archive)["ann"].has("N1")
+}
