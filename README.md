@@ -48,25 +48,24 @@ unknown field is a mistake, even after the `--on` day.
 
 ## The library
 
-The modules in src/, apart from main, read no files and no clock. From a file beside them:
+The library reads no files and no clock, and [takedowns.stet](takedowns.stet) lists what it offers.
+Add it to another project with `stet add DIR fans/takedowns`, where DIR is this folder:
 
 ```stet
+import fans/takedowns { Archive, Event, Policy, Report }
 import time { Date }
-import ./archive { Archive }
-import ./events { Event }
-import ./policy { Policy }
-import ./report { Report }
 
 pub fn replay(take policy: Policy, events: [Event], today: Date) -> Report {
   var archive = Archive.new(policy)
-  for event in events { archive.record(event) }  // Fails with an archive.Mistake.
-  archive.advance_to(today)
+  for event in events { archive.record(event) }  // Fails with a takedowns.Mistake.
+  archive.advance_to(today)  // So does this, if an event was later than today.
   Report.of(archive)
 }
 ```
 
-For single answers there are `archive.is_file_hidden`, `archive.is_pack_hidden`,
-`visibility.of_file`, `visibility.of_pack` and `strikes.by_uploader`. Make a hash with `Hash.read`.
+`takedowns.report_on` replays JSON Lines, as the command does. For single answers there are
+`archive.is_file_hidden`, `archive.is_pack_hidden`, `takedowns.file_visibility`,
+`takedowns.pack_visibility` and `takedowns.strikes_by_uploader`. Make a hash with `Hash.read`.
 src/proved.stet and src/plain_replay.stet are only there for the proofs.
 
 ## What's proved
@@ -124,6 +123,7 @@ don't rule out a panic, or running out of memory.
   the wording of mistakes.
 - Which replies are listed as having no effect, and why.
 - The order of the report's lists, and that they repeat no file, pack, claim or copy.
+- That the functions in takedowns.stet pass their calls on to the proved ones.
 - Printing the report as text or JSON, and the command's options and exit codes.
 
 Besides examples, the tests compare whole reports on random histories with a day-by-day model, both

@@ -74,7 +74,7 @@ pub fn Archive.new(take policy: Policy) -> Archive {
 }
 
 // Lets time pass, which is all that it takes for a wait to run out.
-pub fn Archive.advance_to(edit self, date: Date) {
+pub fn Archive.advance_to(edit self, date: Date) fails Mistake {
   claim fails == (date < old @today)
   claim identical(self, Archive { ..old self, today: if succeeds { date } else { old @today } })
 
@@ -83,7 +83,7 @@ pub fn Archive.advance_to(edit self, date: Date) {
 }
 
 // Advances to the event's date, and applies it.
-pub fn Archive.record(edit self, event: Event) {
+pub fn Archive.record(edit self, event: Event) fails Mistake {
   claim if fails { identical(self, old self) } else { @today == event.date }
   claim identical(@policy, old @policy)
 
