@@ -5,7 +5,7 @@ import ./archive { Archive, IgnoredReply }
 import ./names { Claimant, Hash, NoticeId, Pack, Uploader }
 import ./stages { Stage }
 import ./strikes
-import ./visibility
+import ./visibility { Visibility }
 
 // Files are in the order of their first notices, packs of their first uploads, and uploaders of
 // their names.
@@ -81,11 +81,12 @@ pub fn Report.of(archive: Archive) -> Report {
 
   claim every standing in result.uploaders { is_right_standing(archive, standing) }
 
+  files = visibility.of_hidden_files(archive)
   Report {
     date: archive.today,
     hidden_files: hidden_files(archive),
-    hidden_packs: hidden_packs(archive),
-    shown_packs: archive.packs.keys().filter(pack => not archive.is_pack_hidden(pack)),
+    hidden_packs: hidden_packs(archive, files),
+    shown_packs: shown_packs(archive, files),
     uploaders: standings(archive),
     ignored_replies: archive.ignored,
   }
@@ -233,7 +234,26 @@ fn open_claims(archive: Archive, hash: Hash) -> List<OpenClaim> {
   })
 }
 
-fn hidden_packs(archive: Archive) -> List<HiddenPack> {
+// Here and below, `files` holds the hidden files.
+fn holds_any(archive: Archive, pack: Pack, files: Map<Hash, Visibility>) -> Bool {
+  claim if visibility.are_hidden_files(archive, files) { result == archive.is_pack_hidden(pack) }
+
+  archive.packs.get(pack) is some(contents) and contents.any((hash, _) => files.has(hash))
+}
+
+fn shown_packs(archive: Archive, files: Map<Hash, Visibility>) -> List<Pack> {
+  proved require visibility.are_hidden_files(archive, files)
+
+  claim every pack: Pack {
+    result.has(pack) == (archive.packs.has(pack) and not archive.is_pack_hidden(pack))
+  }
+
+  archive.packs.keys().filter(pack => not holds_any(archive, pack, files))
+}
+
+fn hidden_packs(archive: Archive, files: Map<Hash, Visibility>) -> List<HiddenPack> {
+  proved require visibility.are_hidden_files(archive, files)
+
   claim every pack: Pack {
     result.any(hidden => hidden.pack == pack)
       == (archive.packs.has(pack) and archive.is_pack_hidden(pack))
@@ -242,11 +262,19 @@ fn hidden_packs(archive: Archive) -> List<HiddenPack> {
   claim every hidden in result { is_pack_forecast(archive, hidden.pack, hidden.return_day) }
   claim every hidden in result { gives_hidden_files(archive, hidden) }
 
-  archive.packs.keys().filter(pack => archive.is_pack_hidden(pack)).map(pack => HiddenPack {
-    pack,
-    return_day: visibility.of_pack(archive, pack).return_day(),
-    hidden_files: archive.packs[pack].keys().filter(hash => archive.is_file_hidden(hash)),
-  })
+  packs = archive.packs.keys().filter(pack => holds_any(archive, pack, files))
+  packs.map(pack => hidden_pack(archive, pack, files))
+}
+
+fn hidden_pack(archive: Archive, pack: Pack, files: Map<Hash, Visibility>) -> HiddenPack {
+  proved require visibility.are_hidden_files(archive, files) and archive.is_pack_hidden(pack)
+
+  claim result.pack == pack and gives_hidden_files(archive, result)
+  claim is_pack_forecast(archive, pack, result.return_day)
+
+  causes = archive.packs[pack].keys().filter(hash => files.has(hash))
+  return_day = visibility.longest(causes.map(hash => files[hash])).return_day()
+  HiddenPack { pack, return_day, hidden_files: causes }
 }
 
 fn standings(archive: Archive) -> List<Standing> {

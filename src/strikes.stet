@@ -64,6 +64,7 @@ pub fn by_uploader(archive: Archive) -> Map<Uploader, Set<NoticeId>> {
     }
 
     claims = archive.claims.get(hash) else continue
+    earliest_first = uploaders.entry_list().sorted_by(entry => entry.value)
     spec before_file = strikes
     for notice, stage in claims {
       invariant every who: Uploader, id: NoticeId {
@@ -73,16 +74,20 @@ pub fn by_uploader(archive: Archive) -> Map<Uploader, Set<NoticeId>> {
       }
 
       spec before_claim = strikes
-      for uploader, uploaded in uploaders {
+      for at, first in earliest_first {
         invariant every who: Uploader, id: NoticeId {
           lists(strikes, who, id)
             == (lists(before_claim, who, id)
-              or (id == notice and not _rest.has(who) and is_struck_over(archive, who, id, hash)))
+              or (id == notice and earliest_first[..at].any(seen => seen.key == who)))
         }
 
-        if earns_strike(archive.policy, stage, uploaded, archive.today) {
-          strikes.get_or_insert(uploader, Set()).add(notice)
+        invariant every seen in earliest_first[..at] {
+          earns_strike(archive.policy, stage, seen.value, archive.today)
         }
+
+        // If this upload came too late for a strike, so did all the rest.
+        if not earns_strike(archive.policy, stage, first.value, archive.today) { break }
+        strikes.get_or_insert(first.key, Set()).add(notice)
       }
     }
   }

@@ -43,20 +43,39 @@ pub fn of_file(archive: Archive, hash: Hash) -> Visibility {
   }
 
   claims = archive.claims.get(hash) else return :shown
-  var longest = Visibility.shown
-  for _, stage in claims {
-    invariant every day: Date {
-      if day >= archive.today {
-        longest.hides_on(day) == any id: NoticeId {
-          not _rest.has(id) and claims.get(id) is some(seen) and seen.is_open(day)
-        }
+  longest(claims.values().map(stage => of_claim(stage, archive.today)))
+}
+
+// Returns just the hidden files. A file may be in many packs and under many claims, so work this
+// out once before going through the packs.
+pub fn of_hidden_files(archive: Archive) -> Map<Hash, Visibility> {
+  claim are_hidden_files(archive, result)
+
+  var hidden = Map<Hash, Visibility>()
+  for hash, _ in archive.claims {
+    invariant every file: Hash {
+      hidden.has(file) == (not _rest.has(file) and archive.is_claimed_on(file, archive.today))
+    }
+
+    invariant every file: Hash, day: Date {
+      if day >= archive.today and hidden.get(file) is some(found) {
+        found.hides_on(day) == archive.is_claimed_on(file, day)
       }
     }
 
-    longest = longest.longer(of_claim(stage, archive.today))
+    if archive.is_file_hidden(hash) { hidden[hash] = of_file(archive, hash) }
   }
 
-  longest
+  hidden
+}
+
+pub spec fn are_hidden_files(archive: Archive, hidden: Map<Hash, Visibility>) -> Bool {
+  every hash: Hash, day: Date {
+    hidden.has(hash) == archive.is_claimed_on(hash, archive.today)
+      and if day >= archive.today {
+        (hidden.get(hash) else :shown).hides_on(day) == archive.is_claimed_on(hash, day)
+      }
+  }
 }
 
 pub fn of_pack(archive: Archive, pack: Pack) -> Visibility {
@@ -69,18 +88,22 @@ pub fn of_pack(archive: Archive, pack: Pack) -> Visibility {
   }
 
   contents = archive.packs.get(pack) else return :shown
-  var longest = Visibility.shown
-  for hash, _ in contents {
-    invariant every day: Date {
-      if day >= archive.today {
-        longest.hides_on(day) == any seen: Hash {
-          not _rest.has(seen) and contents.has(seen) and archive.is_claimed_on(seen, day)
-        }
-      }
-    }
+  longest(contents.keys().map(hash => of_file(archive, hash)))
+}
 
-    longest = longest.longer(of_file(archive, hash))
+pub fn longest(visibilities: [Visibility]) -> Visibility {
+  claim every day: Date {
+    result.hides_on(day) == visibilities.any(each => each.hides_on(day))
   }
 
-  longest
+  var so_far = Visibility.shown
+  for at, each in visibilities {
+    invariant every day: Date {
+      so_far.hides_on(day) == visibilities[..at].any(seen => seen.hides_on(day))
+    }
+
+    so_far = so_far.longer(each)
+  }
+
+  so_far
 }
