@@ -110,8 +110,8 @@ don't rule out a panic, or running out of memory.
 
 **Whatever events come later** (src/proved.stet)
 
-- While a claim is before a court or in its wait, later reports hide its file and show no pack that
-  has it, old or new, unless the claim is withdrawn or dismissed.
+- While a claim is unanswered, before a court or in its wait, later reports hide its file and show no
+  pack that has it, old or new, unless the claim is withdrawn, dismissed or first countered.
 - A file is back by the day that a report gave, unless a notice, a suit or a judgment comes first.
   So is a pack, unless it also gets an upload.
 - The claimant can always withdraw a whole notice, given a date in order, and no later report has a

@@ -6,8 +6,12 @@ import ./events { Event }
 import ./names { Hash, NoticeId, Pack }
 import ./report { HiddenFile, HiddenPack, Report }
 
-spec fn could_release(event: Event, id: NoticeId, hash: Hash) -> Bool {
-  event.action is :withdrawal(_) | :dismissal(_) and event.action.is_about(id, hash)
+spec fn could_release(event: Event, archive: Archive, id: NoticeId, hash: Hash) -> Bool {
+  event.action.is_about(id, hash) and match event.action {
+    :withdrawal(_) | :dismissal(_) => true
+    :counter_notice(_) => archive.stage(id, hash) is some(:noticed)
+    else => false
+  }
 }
 
 spec fn could_hide(event: Event) -> Bool { event.action is :notice(_) | :suit(_) | :judgment(_) }
@@ -16,8 +20,9 @@ spec fn uploads_to(event: Event, pack: Pack) -> Bool {
   event.action is :upload(upload) and upload.pack == pack
 }
 
-// A claim that is before a court, or whose wait runs past `day`, hides its file on that day unless
-// it's withdrawn or dismissed. No pack is shown that had the file, or is given it meanwhile.
+// A claim that is unanswered or before a court, or whose wait runs past `day`, hides its file on
+// that day unless it's withdrawn, dismissed or countered for the first time. No pack is shown that
+// had the file, or is given it meanwhile.
 pub fn claim_holds(
   before: Archive,
   id: NoticeId,
@@ -25,9 +30,9 @@ pub fn claim_holds(
   events: [Event],
   day: Date,
 ) -> Report {
-  proved require before.stage(id, hash) is some(:in_court | :upheld | :countered(_))
+  proved require before.stage(id, hash) is some(:noticed | :in_court | :upheld | :countered(_))
   proved require before.is_open(id, hash, day)
-  proved require every event in events { not could_release(event, id, hash) }
+  proved require every event in events { not could_release(event, before, id, hash) }
 
   claim if succeeds { result.hidden_files.any(file => file.hash == hash) }
   claim if succeeds {
@@ -39,6 +44,7 @@ pub fn claim_holds(
   var archive = copy before
   for at, event in events {
     invariant archive.stage(id, hash) is some(:in_court | :upheld | :countered(_))
+      or archive.stage(id, hash) == before.stage(id, hash)
     invariant archive.is_open(id, hash, day)
     invariant every pack: Pack {
       if before.holds(pack, hash) or gives(events[..at], pack, hash) { archive.holds(pack, hash) }
