@@ -114,6 +114,8 @@ don't rule out a panic, or running out of memory.
   pack that has it, old or new, unless the claim is withdrawn, dismissed or first countered.
 - A file is back by the day that a report gave, unless a notice, a suit or a judgment comes first.
   So is a pack, unless it also gets an upload.
+- Whoever has uploaded a file by the end of a day on which a claim against it is open has that
+  notice's strike in every later report, unless the claim is withdrawn or the policy removes it.
 - The claimant can always withdraw a whole notice, given a date in order, and no later report has a
   strike from it.
 

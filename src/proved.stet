@@ -3,8 +3,9 @@
 import time { Date }
 import ./archive { Archive }
 import ./events { Event }
-import ./names { Hash, NoticeId, Pack }
+import ./names { Hash, NoticeId, Pack, Uploader }
 import ./report { HiddenFile, HiddenPack, Report }
+import ./strikes
 
 spec fn could_release(event: Event, archive: Archive, id: NoticeId, hash: Hash) -> Bool {
   event.action.is_about(id, hash) and match event.action {
@@ -61,6 +62,48 @@ spec fn gives(events: [Event], pack: Pack, hash: Hash) -> Bool {
   events.any(
     event => event.action is :upload(upload) and upload.pack == pack and upload.hash == hash
   )
+}
+
+// Whoever has uploaded a file by the end of a day on which a claim against it is open keeps the
+// strike, unless that claim is withdrawn or the policy removes it.
+pub fn strike_stays(
+  before: Archive,
+  uploader: Uploader,
+  id: NoticeId,
+  hash: Hash,
+  events: [Event],
+  day: Date,
+) -> Report {
+  proved require before.first_upload(uploader, hash) is some(uploaded) and uploaded <= before.today
+  proved require before.is_open(id, hash, before.today)
+  proved require before.stage(id, hash) is not some(:withdrawn(_))
+  proved require not before.policy.restoration_removes_strike
+  proved require every event in events {
+    event.date > before.today and not withdraws(event, id, hash)
+  }
+
+  claim if succeeds {
+    result.uploaders.any(standing => standing.uploader == uploader and standing.strikes.has(id))
+  }
+
+  var archive = copy before
+  for event in events {
+    invariant identical(archive.policy, before.policy)
+    invariant archive.first_upload(uploader, hash) == before.first_upload(uploader, hash)
+    invariant archive.is_open(id, hash, before.today)
+    invariant archive.stage(id, hash) is not some(:withdrawn(_))
+
+    archive.record(event)
+  }
+
+  archive.advance_to(day)
+  prove strikes.is_struck_over(archive, uploader, id, hash)
+  prove strikes.is_struck(archive, uploader, id)
+  Report.of(archive)
+}
+
+spec fn withdraws(event: Event, id: NoticeId, hash: Hash) -> Bool {
+  event.action is :withdrawal(_) and event.action.is_about(id, hash)
 }
 
 // Once all of a notice's claims are withdrawn, nobody ever has a strike from it again.

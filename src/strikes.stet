@@ -22,7 +22,12 @@ fn earns_strike(policy: Policy, stage: Stage, uploaded: Date, today: Date) -> Bo
   not policy.restoration_removes_strike and stage.is_open(uploaded)
 }
 
-spec fn is_struck_over(archive: Archive, uploader: Uploader, notice: NoticeId, hash: Hash) -> Bool {
+pub spec fn is_struck_over(
+  archive: Archive,
+  uploader: Uploader,
+  notice: NoticeId,
+  hash: Hash,
+) -> Bool {
   archive.stage(notice, hash) is some(stage)
     and archive.first_upload(uploader, hash) is some(uploaded)
     and earns_strike(archive.policy, stage, uploaded, archive.today)
