@@ -130,7 +130,8 @@ don't rule out a panic, or running out of memory.
 
 Besides examples, the tests compare whole reports on random histories with a day-by-day model, both
 event by event and through `report_on` from JSON Lines. They also run a history of 160,000 events
-(40 MB), which takes about half a second and 250 MB.
+(40 MB), which takes under a second and about 250 MB, and check that a file with 80,000 uploads and
+as many notices isn't much slower than its size calls for.
 
 ## What's checked at run time
 

@@ -84,6 +84,19 @@ test "a suit on the last day of the wait holds the file until it's dismissed" {
   expect not archive.is_pack_hidden("art")
 }
 
+test "a dismissal returns the file, even if the wait would still have been running" {
+  archive = noticed_then([counter(2, "N1", "ann", "aa bb"), suit(3, "N1"), dismissal(4, "N1")])
+  expect not archive.is_pack_hidden("art")
+}
+
+test "someone who first uploads the file after the notice can counter it for everyone" {
+  var archive = noticed_then([upload(2, "bob", "fresh", "aa"), counter(2, "N1", "bob", "aa")])
+  archive.advance_to(march(12))
+  expect archive.is_pack_hidden("fresh")
+  archive.advance_to(march(13))
+  expect not archive.is_file_hidden("aa")
+}
+
 test "a late suit or judgment hides a restored file again, but not a withdrawn one" {
   filing = each(suit(20, "N1"), judgment(20, "N1"))
   archive = noticed_then([counter(2, "N1", "ann", "aa"), withdrawal(3, "N1", "bb"), filing])

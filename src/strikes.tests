@@ -44,6 +44,31 @@ test "an upload earns a strike while the claim is open, and not afterward" {
   expect by_uploader(archive).is_empty()
 }
 
+test "an upload on the day of a dismissal keeps no strike, even if it came first" {
+  var archive = replayed([
+    notice(1, "N1", "aa"),
+    suit(2, "N1"),
+    upload(4, "ann", "art", "aa"),
+    upload(5, "bob", "mix", "aa"),
+  ])
+  expect (count(archive, "ann"), count(archive, "bob")) == (1, 1)
+  archive.record(dismissal(5, "N1"))
+  expect (count(archive, "ann"), count(archive, "bob")) == (1, 0)
+}
+
+test "a late suit strikes whoever uploaded the restored file, even once it's dismissed" {
+  var archive = replayed([
+    upload(1, "ann", "art", "aa"),
+    notice(1, "N1", "aa"),
+    counter(2, "N1", "ann", "aa"),
+    upload(20, "bob", "mix", "aa"),
+  ])
+  expect count(archive, "bob") == 0
+  archive.record(suit(22, "N1"))
+  archive.record(dismissal(23, "N1"))
+  expect count(archive, "bob") == 1
+}
+
 test "the policy can remove the strike when the uploader wins" {
   policy = Policy { ..ten_days(), restoration_removes_strike: true }
   var archive = replayed(
