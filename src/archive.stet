@@ -337,7 +337,8 @@ fn Archive.add_notice(edit self, notice: Notice) {
 // Returns the length that every hash in the history has to have, and fails unless these do.
 fn Archive.common_length(self, hashes: Hashes) -> Size {
   claim if succeeds {
-    every hash in hashes { hash.digits() == result }
+    result == (@hash_digits else hashes[0].digits())
+      and every hash in hashes { hash.digits() == result }
   }
 
   expected = @hash_digits else hashes[0].digits()
