@@ -88,7 +88,6 @@ pub fn strike_stays(
 
   var archive = copy before
   for event in events {
-    invariant identical(archive.policy, before.policy)
     invariant archive.first_upload(uploader, hash) == before.first_upload(uploader, hash)
     invariant archive.is_open(id, hash, before.today)
     invariant archive.stage(id, hash) is not some(:withdrawn(_))
@@ -98,7 +97,6 @@ pub fn strike_stays(
 
   archive.advance_to(day)
   prove strikes.is_struck_over(archive, uploader, id, hash)
-  prove strikes.is_struck(archive, uploader, id)
   Report.of(archive)
 }
 

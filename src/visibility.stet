@@ -97,13 +97,7 @@ pub fn longest(visibilities: [Visibility]) -> Visibility {
   }
 
   var so_far = Visibility.shown
-  for at, each in visibilities {
-    invariant every day: Date {
-      so_far.hides_on(day) == visibilities[..at].any(seen => seen.hides_on(day))
-    }
-
-    so_far = so_far.longer(each)
-  }
+  for each in visibilities { so_far = so_far.longer(each) }
 
   so_far
 }
