@@ -336,9 +336,17 @@ fn Archive.add_notice(edit self, notice: Notice) {
 
 // Returns the length that every hash in the history has to have, and fails unless these do.
 fn Archive.common_length(self, hashes: Hashes) -> Size {
+  spec length = @hash_digits else hashes[0].digits()
+
   claim if succeeds {
-    result == (@hash_digits else hashes[0].digits())
-      and every hash in hashes { hash.digits() == result }
+    result == length and every hash in hashes { hash.digits() == length }
+  }
+
+  claim if fails mistake {
+    mistake is :wrong_hash_length(hash, wanted)
+      and wanted == length
+      and hashes.has(hash)
+      and hash.digits() != length
   }
 
   expected = @hash_digits else hashes[0].digits()
