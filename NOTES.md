@@ -10,7 +10,8 @@ SPEC.md is a short brief. Each question has the answer that the program gives to
    The alternative is to hear only those who had uploaded it before.
 2. **Is someone struck for uploading a file that is already under a claim?** Yes, or a second
    account would escape the strike. An upload on or after the day the claim ended earns none, even
-   one that is listed before that day's dismissal. The alternative is to go by the order of the lines.
+   one that is listed before that day's dismissal. The alternative is to go by the order of the
+   lines.
 3. **Does winning a file back remove the strike?** The brief names only withdrawal, so by default
    it doesn't. The policy can say that it does. Strikes never expire with age.
 4. **What does a court filing do after the file has returned?** A suit or a judgment reopens the
@@ -19,21 +20,23 @@ SPEC.md is a short brief. Each question has the answer that the program gives to
    They keep that strike if the suit is dismissed, though the file was free when they uploaded it.
    A withdrawn claim never reopens.
 5. **Can a pack hold another pack?** No. The archive has to list each file inside a nested bundle as
-   an upload, and to use one hash function throughout, or a claim can't follow the file there. A hash
-   of another length is refused, but one from another function of the same length can't be noticed.
+   an upload, and to use one hash function throughout, or a claim can't follow the file there. A
+   hash of another length is refused, but one from another function of the same length can't be
+   noticed.
 6. **Can an upload keep a pack hidden past its return day?** Yes, if it adds a file that is under a
    claim, since rule 2 comes before rule 6. Anyone's upload can: the history doesn't say who owns a
    pack, so the archive has to decide who may add to one.
-7. **Does a dismissal cut a wait short?** Yes. The wait is for going to court, which the claimant has
-   then done. The alternative is to hide the file until the wait would have ended.
+7. **Does a dismissal cut a wait short?** Yes. The wait is for going to court, which the claimant
+   has then done. The alternative is to hide the file until the wait would have ended.
 8. **Should a reply with no effect be listed once, or for each file?** For each file, with its own
-   reason. So 2,000 repeated suits on a notice of 2,000 files, 118 KB in all, make a report of 214 MB
-   and take 1.3 GB. Listing such a reply once would change the report's format.
-9. **Are names that look alike the same name?** No. `Ann` and `ann` have separate strikes, and a pack
-   named `art` with a space after it looks like a hidden `art` in the text report's shown packs. The
-   JSON report tells them apart. The alternative is to refuse such names, or to quote them.
-10. **When does a day begin?** Without `--on`, at midnight in UTC. West of there, a file returns some
-    hours before the claimant's last day is over, unless the archive passes its own date.
+   reason. So 2,000 repeated suits on a notice of 2,000 files, 118 KB in all, make a report of 214
+   MB and take 1.3 GB. Listing such a reply once would change the report's format.
+9. **Are names that look alike the same name?** No. `Ann` and `ann` have separate strikes, and a
+   pack named `art` with a space after it looks like a hidden `art` in the text report's shown
+   packs. The JSON report tells them apart. The alternative is to refuse such names, or to quote
+   them.
+10. **When does a day begin?** Without `--on`, at midnight in UTC. West of there, a file returns
+    some hours before the claimant's last day is over, unless the archive passes its own date.
 
 ## Rules that must always hold
 

@@ -110,12 +110,14 @@ don't rule out a panic, or running out of memory.
 
 **Whatever events come later** (src/proved.stet)
 
-- While a claim is unanswered, before a court or in its wait, later reports hide its file and show no
-  pack that has it, old or new, unless the claim is withdrawn, dismissed or first countered.
+- While a claim is unanswered, before a court or in its wait, later reports hide its file and show
+  no pack that has it, old or new, unless a withdrawal or a dismissal names the claim, or a counter
+  notice does while it's unanswered.
 - A file is back by the day that a report gave, unless a notice, a suit or a judgment comes first.
   So is a pack, unless it also gets an upload.
 - Whoever has uploaded a file by the end of a day on which a claim against it is open has that
-  notice's strike in every later report, unless the claim is withdrawn or the policy removes it.
+  notice's strike in every later report, unless a withdrawal names the claim or the policy removes
+  strikes.
 - The claimant can always withdraw a whole notice, given a date in order, and no later report has a
   strike from it.
 
