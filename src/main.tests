@@ -66,3 +66,180 @@ test "a policy may list a holiday twice" with scenarios {
     expect run_command("policy history --on 2026-03-10") == expected
   })
 }
+
+// A line of a history, on a day in 2026.
+fn line(day: Str, kind: Str, members: Str) -> Text {
+  "\{\"date\":\"2026-{day}\",\"type\":\"{kind}\",{members}}\n"
+}
+
+fn upload_line(day: Str, who: Str, pack: Str, hash: Str = "aa", name: Str = "title.png") -> Text {
+  members = "'uploader':'{who}','pack':'{pack}','name':'{name}','hash':'{hash}'"
+  line(day, "upload", members.replace("'", `"`))
+}
+
+// Under this policy, a counter notice on March 4 ends its claim on March 19.
+fn expect_report(
+  lines: [Text],
+  options: Str,
+  expected: Str,
+  restoration_removes_strike: Bool = false,
+) {
+  required = `"waiting_days":10,"counting":"business_days","strike_limit":2`
+  optional = if restoration_removes_strike { `,"restoration_removes_strike":true` } else { "" }
+  with_example(() => {
+    write_file("policy", "\{{required}{optional}}")
+    expect run_command("policy {options}", input: lines.join(""))
+      == CommandResult { exit_code: 0, stdout: "{expected}\n" }
+  })
+}
+
+test "an upload of a restored file earns no strike from a late suit" with scenarios {
+  lines = [
+    upload_line("03-02", "ann", "art"),
+    line("03-03", "notice", `"id":"N1","claimant":"Moth","files":["aa"]`),
+    line("03-04", "counter_notice", `"notice":"N1","uploader":"ann","files":["aa"]`),
+    upload_line("04-01", "bob", "mix"),
+    line("05-04", "suit", `"notice":"N1"`),
+    line("06-01", "dismissal", `"notice":"N1"`),
+  ]
+  expected = """
+    As of 2026-06-01
+
+    Hidden files: none
+
+    Hidden packs: none
+
+    Packs that may be shown:
+      art
+      mix
+
+    Uploaders:
+      ann: warned, 1 strike (N1)
+      bob: clear
+
+    Replies with no effect: none
+    """
+  expect_report(lines, "--on 2026-06-01", expected)
+}
+
+test "a second upload counts if the claim is open again" with scenarios {
+  lines = [
+    upload_line("03-02", "ann", "art"),
+    line("03-03", "notice", `"id":"N1","claimant":"Moth","files":["aa"]`),
+    line("03-04", "counter_notice", `"notice":"N1","uploader":"ann","files":["aa"]`),
+    upload_line("04-01", "bob", "mix"),
+    upload_line("04-01", "cat", "mix"),
+    line("05-04", "suit", `"notice":"N1"`),
+    upload_line("05-05", "bob", "mix"),
+    line("06-01", "dismissal", `"notice":"N1"`),
+    upload_line("06-02", "dan", "mix"),
+    line("07-01", "suit", `"notice":"N1"`),
+  ]
+  expected = """
+    As of 2026-07-01
+
+    Hidden files:
+      aa: no return date
+        notice N1 from Moth: in court
+        in art as title.png
+        in mix as title.png
+
+    Hidden packs:
+      art: no return date (holds aa)
+      mix: no return date (holds aa)
+
+    Packs that may be shown: none
+
+    Uploaders:
+      ann: warned, 1 strike (N1)
+      bob: warned, 1 strike (N1)
+      cat: clear
+      dan: clear
+
+    Replies with no effect: none
+    """
+  expect_report(lines, "--on 2026-07-01", expected)
+}
+
+test "a wait ends as its return day begins, and a later notice strikes everyone" with scenarios {
+  lines = [
+    upload_line("03-02", "ann", "art"),
+    line("03-03", "notice", `"id":"N1","claimant":"Moth","files":["aa"]`),
+    line("03-04", "counter_notice", `"notice":"N1","uploader":"ann","files":["aa"]`),
+    upload_line("03-18", "bob", "mix"),
+    upload_line("03-19", "cat", "mix"),
+    line("03-19", "suit", `"notice":"N1"`),
+    line("03-20", "notice", `"id":"N2","claimant":"Reed","files":["aa"]`),
+  ]
+  expected = `{"date":"2026-03-20","hidden_files":[{"hash":"aa",`
+    + `"claims":[{"notice":"N1","claimant":"Moth","stage":"in_court"},`
+    + `{"notice":"N2","claimant":"Reed","stage":"noticed"}],`
+    + `"copies":[{"pack":"art","name":"title.png"},{"pack":"mix","name":"title.png"}]}],`
+    + `"hidden_packs":[{"pack":"art","hidden_files":["aa"]},`
+    + `{"pack":"mix","hidden_files":["aa"]}],"shown_packs":[],`
+    + `"uploaders":[{"uploader":"ann","status":"suspended","strikes":["N1","N2"]},`
+    + `{"uploader":"bob","status":"suspended","strikes":["N1","N2"]},`
+    + `{"uploader":"cat","status":"warned","strikes":["N2"]}],"ignored_replies":[]}`
+  expect_report(lines, "--on 2026-03-20 --json", expected)
+}
+
+test "a reopened claim spares a restored file's uploader under either policy" with scenarios {
+  lines = [
+    upload_line("03-02", "ann", "art"),
+    line("03-03", "notice", `"id":"N1","claimant":"Moth","files":["aa"]`),
+    line("03-04", "counter_notice", `"notice":"N1","uploader":"ann","files":["aa"]`),
+    upload_line("04-01", "bob", "mix "),
+    line("05-04", "suit", `"notice":"N1"`),
+    upload_line("05-05", "cat", "mix "),
+  ]
+  expected = `{"date":"2026-05-05","hidden_files":[{"hash":"aa",`
+    + `"claims":[{"notice":"N1","claimant":"Moth","stage":"in_court"}],`
+    + `"copies":[{"pack":"art","name":"title.png"},{"pack":"mix ","name":"title.png"}]}],`
+    + `"hidden_packs":[{"pack":"art","hidden_files":["aa"]},`
+    + `{"pack":"mix ","hidden_files":["aa"]}],"shown_packs":[],`
+    + `"uploaders":[{"uploader":"ann","status":"warned","strikes":["N1"]},`
+    + `{"uploader":"bob","status":"clear","strikes":[]},`
+    + `{"uploader":"cat","status":"warned","strikes":["N1"]}],"ignored_replies":[]}`
+  expect_report(lines, "--on 2026-05-05 --json", expected, restoration_removes_strike: true)
+}
+
+test "each of a notice's claims is judged alone" with scenarios {
+  lines = [
+    upload_line("03-02", "ann", "art"),
+    upload_line("03-02", "bob", "maps", "bb", "map.png"),
+    upload_line("03-02", "cat", "maps", "cc", "key.png"),
+    line("03-03", "notice", `"id":"N1","claimant":"Moth","files":["aa","bb","cc"]`),
+    line("03-04", "counter_notice", `"notice":"N1","uploader":"ann","files":["aa"]`),
+    upload_line("04-01", "bob", "mix"),
+    upload_line("04-01", "cat", "mix"),
+    line("04-02", "withdrawal", `"notice":"N1","claimant":"Moth","files":["bb"]`),
+    line("05-04", "suit", `"notice":"N1","files":["aa"]`),
+  ]
+  expected = """
+    As of 2026-05-04
+
+    Hidden files:
+      aa: no return date
+        notice N1 from Moth: in court
+        in art as title.png
+        in mix as title.png
+      cc: no return date
+        notice N1 from Moth: unanswered
+        in maps as key.png
+
+    Hidden packs:
+      art: no return date (holds aa)
+      maps: no return date (holds cc)
+      mix: no return date (holds aa)
+
+    Packs that may be shown: none
+
+    Uploaders:
+      ann: warned, 1 strike (N1)
+      bob: clear
+      cat: warned, 1 strike (N1)
+
+    Replies with no effect: none
+    """
+  expect_report(lines, "--on 2026-05-04", expected)
+}

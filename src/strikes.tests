@@ -56,7 +56,7 @@ test "an upload on the day of a dismissal keeps no strike, even if it came first
   expect (count(archive, "ann"), count(archive, "bob")) == (1, 0)
 }
 
-test "a late suit strikes whoever uploaded the restored file, even once it's dismissed" {
+test "a late suit never strikes someone who only uploaded the restored file" {
   var archive = replayed([
     upload(1, "ann", "art", "aa"),
     notice(1, "N1", "aa"),
@@ -65,8 +65,9 @@ test "a late suit strikes whoever uploaded the restored file, even once it's dis
   ])
   expect count(archive, "bob") == 0
   archive.record(suit(22, "N1"))
+  expect count(archive, "bob") == 0 and archive.is_pack_hidden("mix")
   archive.record(dismissal(23, "N1"))
-  expect count(archive, "bob") == 1
+  expect (count(archive, "ann"), count(archive, "bob")) == (1, 0)
 }
 
 test "the policy can remove the strike when the uploader wins" {
