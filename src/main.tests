@@ -243,3 +243,70 @@ test "each of a notice's claims is judged alone" with scenarios {
     """
   expect_report(lines, "--on 2026-05-04", expected)
 }
+
+test "an upload listed before that day's dismissal earns a strike" with scenarios {
+  lines = [
+    upload_line("03-02", "ann", "art"),
+    line("03-03", "notice", `"id":"N1","claimant":"Moth","files":["aa"]`),
+    line("03-04", "suit", `"notice":"N1"`),
+    upload_line("04-01", "bob", "mix"),
+    line("04-01", "dismissal", `"notice":"N1"`),
+    upload_line("04-01", "cat", "mix"),
+  ]
+  expected = """
+    As of 2026-04-01
+
+    Hidden files: none
+
+    Hidden packs: none
+
+    Packs that may be shown:
+      art
+      mix
+
+    Uploaders:
+      ann: warned, 1 strike (N1)
+      bob: warned, 1 strike (N1)
+      cat: clear
+
+    Replies with no effect: none
+    """
+  expect_report(lines, "--on 2026-04-01", expected)
+}
+
+test "the order of one day's lines decides who is struck" with scenarios {
+  lines = [
+    upload_line("03-02", "ann", "art"),
+    line("03-03", "notice", `"id":"N1","claimant":"Moth","files":["aa"]`),
+    line("03-04", "suit", `"notice":"N1"`),
+    upload_line("04-01", "bob", "mix"),
+    line("04-01", "dismissal", `"notice":"N1"`),
+    upload_line("04-01", "cat", "mix"),
+    line("04-01", "judgment", `"notice":"N1"`),
+    upload_line("04-01", "dan", "mix"),
+  ]
+  expected = """
+    As of 2026-04-01
+
+    Hidden files:
+      aa: no return date
+        notice N1 from Moth: upheld by a court
+        in art as title.png
+        in mix as title.png
+
+    Hidden packs:
+      art: no return date (holds aa)
+      mix: no return date (holds aa)
+
+    Packs that may be shown: none
+
+    Uploaders:
+      ann: warned, 1 strike (N1)
+      bob: warned, 1 strike (N1)
+      cat: clear
+      dan: warned, 1 strike (N1)
+
+    Replies with no effect: none
+    """
+  expect_report(lines, "--on 2026-04-01", expected)
+}

@@ -44,7 +44,7 @@ test "an upload earns a strike while the claim is open, and not afterward" {
   expect by_uploader(archive).is_empty()
 }
 
-test "an upload on the day of a dismissal keeps no strike, even if it came first" {
+test "an upload on the day of a dismissal keeps its strike if it came first" {
   var archive = replayed([
     notice(1, "N1", "aa"),
     suit(2, "N1"),
@@ -53,7 +53,8 @@ test "an upload on the day of a dismissal keeps no strike, even if it came first
   ])
   expect (count(archive, "ann"), count(archive, "bob")) == (1, 1)
   archive.record(dismissal(5, "N1"))
-  expect (count(archive, "ann"), count(archive, "bob")) == (1, 0)
+  archive.record(upload(5, "cat", "mix", "aa"))
+  expect (count(archive, "ann"), count(archive, "bob"), count(archive, "cat")) == (1, 1, 0)
 }
 
 test "a late suit never strikes someone who only uploaded the restored file" {
