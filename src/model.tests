@@ -23,7 +23,7 @@ type ModelClaim {
   ended: Int = 0,  // The day on which it was restored, won or withdrawn.
 }
 
-type ModelUpload { uploader: Uploader, pack: Pack, hash: Hash, name: Text, day: Int }
+type ModelUpload { uploader: Uploader, pack: Pack, hash: Hash, name: Text }
 
 // Days are numbered from Sunday, March 1.
 type Model {
@@ -73,10 +73,8 @@ fn Model.stage(self, at: Int) -> Stage {
   }
 }
 
-fn Model.uploaders(self, hash: Hash, before: Int = 99) -> Set<Uploader> {
-  Set.of(
-    @uploads.filter(each => each.hash == hash and each.day < before).map(each => each.uploader)
-  )
+fn Model.uploaders(self, hash: Hash) -> Set<Uploader> {
+  Set.of(@uploads.filter(each => each.hash == hash).map(each => each.uploader))
 }
 
 fn Model.is_file_hidden(self, hash: Hash) -> Bool {
@@ -113,7 +111,7 @@ fn pick<T: Copy>(edit rng: random.Rng, choices: [T]) -> T { choices[rng.below(ch
 fn add_upload(edit rng: random.Rng, edit model: Model) -> Event {
   (uploader, pack, hash) = (pick(edit rng, people), pick(edit rng, packs), pick(edit rng, hashes))
   name = pick(edit rng, file_names)
-  model.uploads.push(ModelUpload { uploader, pack, hash, name, day: model.day })
+  model.uploads.push(ModelUpload { uploader, pack, hash, name })
   for edit each in model.claims {
     if each.hash == hash and each.hides() { each.struck.add(uploader) }
   }
@@ -174,18 +172,9 @@ fn Model.answer(edit self, at: Int, reply: Reply, sender: Uploader, claimant: Cl
       each.state = :waiting
       each.days_left = before.policy.waiting_days
     }
-    :suit if each.state is :unanswered | :waiting | :restored | :won => {
-      each.state = :sued
-      each.struck = before.uploaders(each.hash)
-    }
-    :judgment if each.state is not :lost | :withdrawn => {
-      each.state = :lost
-      each.struck = before.uploaders(each.hash)
-    }
-    :dismissal if each.state is :sued | :lost => {
-      each.end(:won, before.day)
-      each.struck = before.uploaders(each.hash, before: before.day)
-    }
+    :suit if each.state is :unanswered | :waiting | :restored | :won => each.state = :sued
+    :judgment if each.state is not :lost | :withdrawn => each.state = :lost
+    :dismissal if each.state is :sued | :lost => each.end(:won, before.day)
     :withdrawal if each.state is not :withdrawn => {
       each.end(:withdrawn, before.day)
       each.struck.clear()

@@ -1,4 +1,7 @@
-import ./samples { counter, dismissal, march, notice, replayed, suit, ten_days, upload, withdrawal }
+import random
+import ./samples {
+  counter, dismissal, judgment, march, notice, replayed, suit, ten_days, upload, withdrawal,
+}
 
 fn count(archive: Archive, uploader: Uploader) -> Int {
   by_uploader(archive).get(uploader)?.size else 0
@@ -84,4 +87,57 @@ test "the policy can remove the strike when the uploader wins" {
   expect count(archive, "ann") == 1
   archive.record(dismissal(15, "N1"))
   expect count(archive, "ann") == 0
+}
+
+fn is_open_now(archive: Archive, id: NoticeId) -> Bool {
+  archive.stage(id, "aa") is some(stage) and stage.is_open(archive.today)
+}
+
+// The model's histories are short and have three uploaders, who are all soon struck. Here one file
+// has many uploads, by regulars and by newcomers, while its claims end and reopen again and again.
+test "each upload is judged by the claims as they were at its line" (seed: u64, forgives: Bool) {
+  policy = Policy { ..ten_days(), waiting_days: 1, restoration_removes_strike: forgives }
+  var rng = random.new(seed), today = 1
+  var archive = replayed([upload(1, "ann", "art", "aa"), notice(1, "N0", "aa")], policy)
+  var everyone = Set.of([Uploader("ann")])
+  var counted = Map.of_pairs([(NoticeId("N0"), copy everyone)])
+  while today < 15 {
+    id = counted.key_at(rng.below(counted.size))
+    match rng.below(50) {
+      0 => {
+        new_id = NoticeId("N{counted.size}")
+        archive.record(notice(today, new_id, "aa"))
+        counted[new_id] = everyone
+      }
+      1 if rng.below(4) == 0 => {
+        archive.record(withdrawal(today, id))
+        counted[id].clear()
+      }
+      2..=5 => archive.record(counter(today, id, "ann", "aa"))
+      6..=7 => archive.record(suit(today, id))
+      8..=9 => archive.record(judgment(today, id))
+      10..=15 => archive.record(dismissal(today, id))
+      16..=19 => {
+        today += 1
+        archive.advance_to(march(today))
+      }
+      else => {
+        uploader = Uploader("fan{rng.below(if rng.below(4) == 0 { 40 } else { 2 })}")
+        for each in counted.keys() {
+          if is_open_now(archive, each) { counted[each].add(uploader) }
+        }
+
+        everyone.add(uploader)
+        archive.record(upload(today, uploader, "mix", "aa"))
+      }
+    }
+
+    var expected = Map<Uploader, Set<NoticeId>>()
+    for each, uploaders in counted {
+      if forgives and not is_open_now(archive, each) { continue }
+      for uploader in uploaders { expected.get_or_insert(uploader, Set()).add(each) }
+    }
+
+    expect by_uploader(archive) == expected
+  }
 }
