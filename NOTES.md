@@ -8,17 +8,8 @@ SPEC.md is a short brief. Each question has the answer that the program gives to
    against the file, so when its wait runs out, the claim ends in every pack. That holds even if
    they first uploaded it after the notice, so anyone can gain the right to counter, for a strike.
    The alternative is to hear only those who had uploaded it before.
-2. **Is someone struck for uploading a file that is already under a claim?** Yes, or a second
-   account would escape the strike. An upload on or after the day the claim ended earns none, even
-   one that is listed before that day's dismissal. The alternative is to go by the order of the
-   lines.
 3. **Does winning a file back remove the strike?** The brief names only withdrawal, so by default
    it doesn't. The policy can say that it does. Strikes never expire with age.
-4. **What does a court filing do after the file has returned?** A suit or a judgment reopens the
-   claim and hides the file again, since showing a file that a court has ruled against is the
-   greater harm. It then strikes those who uploaded the file meanwhile, as a new notice would.
-   They keep that strike if the suit is dismissed, though the file was free when they uploaded it.
-   A withdrawn claim never reopens.
 5. **Can a pack hold another pack?** No. The archive has to list each file inside a nested bundle as
    an upload, and to use one hash function throughout, or a claim can't follow the file there. A
    hash of another length is refused, but one from another function of the same length can't be
@@ -49,11 +40,17 @@ SPEC.md is a short brief. Each question has the answer that the program gives to
 6. Nothing stays hidden without an open claim: it returns on the day that the report gave, unless a
    new notice or a court filing comes first. A withdrawal can bring it back sooner, and a pack also
    waits for any claimed file that is added to it (question 6).
+7. Nobody carries a notice's strike just for uploads made while its claim on that file had ended.
+8. Whoever uploads a file before a notice names it, or while that claim is open, carries the strike
+   until a withdrawal or the policy removes it.
 
 ## Other rules
 
 - A notice may name a file that nobody has uploaded yet. The file is hidden when it arrives.
-- Events on the same day take effect in the order that they are listed, but see question 2.
+- Events on the same day take effect in the order that they are listed. A wait runs out at the start
+  of its return day, before any of them.
+- A suit or a judgment reopens a claim that has ended, unless it was withdrawn, and hides the file
+  again in every pack.
 - Nothing leaves a pack. A new file under an old name is added beside the old file.
 - A suspended uploader's uploads and counter notices still count. Suspension is only reported, and
   is lifted when the strikes fall below the limit.

@@ -36,7 +36,7 @@ A file is hidden while any claim against it is open, and a pack while any of its
 | `upload` | `uploader`, `pack`, `name`, `hash` | Puts a file in a pack. |
 | `notice` | `id`, `claimant`, `files` | Opens a claim against each hash in `files`, and gives each of their uploaders one strike. |
 | `counter_notice` | `notice`, `uploader`, `files` | Starts the wait on unanswered claims, if the sender uploaded the file. |
-| `withdrawal` | `notice`, `claimant`, `files`? | Ends claims for good, if the sender is the claimant. A strike goes once all of the notice's claims on that uploader's files are withdrawn. |
+| `withdrawal` | `notice`, `claimant`, `files`? | Ends claims for good, if the sender is the claimant. A strike goes once all of the notice's claims that earned it are withdrawn. |
 | `suit` | `notice`, `files`? | Stops the wait, and holds claims open until a dismissal or a withdrawal. |
 | `judgment` | `notice`, `files`? | The same, for a ruling in the claimant's favor. |
 | `dismissal` | `notice`, `files`? | Ends claims that are in court or upheld. |
@@ -45,6 +45,16 @@ Leaving out `files`? means all of the notice's files. A reply from the wrong sen
 stage, is listed in the report as having no effect. A date out of order, a repeated or unknown
 notice, a file that its notice didn't name, a hash of another length than the history's first, or an
 unknown field is a mistake, even after the `--on` day.
+
+## Strikes
+
+An upload *counts* under a claim if it came before the notice, or while the claim was open. One made
+while the claim had ended never does, even if a suit or a judgment reopens it. Every upload is
+judged, even a repeat into the same pack under the same name. Each claim is judged alone, so a later
+notice strikes everyone who uploaded the file before it.
+
+Someone carries a notice's strike if an upload of theirs counts under one of its claims that isn't
+withdrawn. With `restoration_removes_strike`, that claim must also be open on the report's day.
 
 ## The library
 
@@ -82,6 +92,8 @@ don't rule out a panic, or running out of memory.
   wait would run past the year 9999. A refused event changes nothing.
 - An upload adds its own pack, file, name and uploader, and nothing else. Nothing removes them, or
   changes the day of an uploader's first upload of a file. An upload changes no claim.
+- An upload counts under just the claims on its file that are open at its line, and those of later
+  notices. No reply changes that, except that nothing counts under a withdrawn claim.
 - The hashes in all packs and claims have one length.
 - A notice opens a claim against each of its files, and keeps its claimant. An event changes no
   claim but those that it names, and a reply moves each of those as the table above says.
@@ -103,10 +115,9 @@ don't rule out a panic, or running out of memory.
 - It gives each hidden file's open claims, with their claimants and stages, and its names in every
   pack. It gives each hidden pack's hidden files. None is missing, and none is made up.
 - If nothing more happens, a file or a pack returns on just the day given, or never if there's none.
-- Each uploader has one standing. It lists exactly the notices that count against them, once each,
-  and its status follows from their number and the strike limit. A notice counts if it has a claim
-  against a file of theirs that is open, or that ended without a withdrawal after the day they first
-  uploaded it, unless the policy removes that strike.
+- Each uploader has one standing. It lists exactly the notices that strike them, once each,
+  and its status follows from their number and the strike limit. Those notices are the ones that
+  "Strikes" above gives them.
 
 **Whatever events come later** (src/proved.stet)
 
@@ -115,9 +126,10 @@ don't rule out a panic, or running out of memory.
   notice does while it's unanswered.
 - A file is back by the day that a report gave, unless a notice, a suit or a judgment comes first.
   So is a pack, unless it also gets an upload.
-- Whoever has uploaded a file by the end of a day on which a claim against it is open has that
-  notice's strike in every later report, unless a withdrawal names the claim or the policy removes
-  strikes.
+- Whoever uploads a file before a notice names it, or while that claim is open, has the notice's
+  strike in every later report, unless a withdrawal names the claim. If the policy removes strikes,
+  they have it in every such report that lists the claim as open.
+- Nobody else has a strike, so uploads made while a claim had ended never earn one.
 - The claimant can always withdraw a whole notice, given a date in order, and no later report has a
   strike from it.
 
@@ -131,9 +143,10 @@ don't rule out a panic, or running out of memory.
 - Printing the report as text or JSON, and the command's options and exit codes.
 
 Besides examples, the tests compare whole reports on random histories with a day-by-day model, both
-event by event and through `report_on` from JSON Lines. They also run a history of 160,000 events
+event by event and through `report_on` from JSON Lines. They check the strikes after each line of
+random histories whose claims end and reopen often. They also run a history of 160,000 events
 (40 MB), which takes under a second and about 250 MB, and check that a file with 80,000 uploads and
-as many notices isn't much slower than its size calls for.
+as many notices isn't much slower than its size calls for, even if its claims reopen.
 
 ## What's checked at run time
 

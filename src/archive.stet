@@ -4,6 +4,7 @@ import ./events { Action, Event, Hashes, Notice, Upload, Withdrawal }
 import ./names { Hash, NoticeId, Pack, Uploader }
 import ./policy { Policy }
 import ./stages { Reply, Stage }
+import ./uploads { UploadLog }
 
 // Claims are kept by file and never by pack, so a new pack has nothing to copy or to miss.
 pub type Archive {
@@ -15,6 +16,7 @@ pub type Archive {
   pub readonly packs: Map<Pack, Map<Hash, Set<Text>>> = Map(),
   // Who has uploaded each file, and when they first did.
   pub readonly uploaders: Map<Hash, Map<Uploader, Date>> = Map(),
+  internal readonly uploads: Map<Hash, UploadLog> = Map(),
   pub readonly ignored: List<IgnoredReply> = [],
   pub readonly hash_digits: Size? = none,  // The length of the history's first hash.
 }
@@ -31,6 +33,20 @@ pub type Archive {
 
   claim every pack: Pack, hash: Hash {
     if @holds(pack, hash) { @hash_digits == hash.digits() }
+  }
+
+  // A file's log has just its uploaders, no day that's still to come, and no claim that isn't real.
+  claim every uploader: Uploader, hash: Hash {
+    (@first_upload(uploader, hash) is not none)
+      == (@uploads.get(hash) is some(log) and log.has_upload_by(uploader))
+  }
+
+  claim every hash: Hash {
+    if @uploads.get(hash) is some(log) { log.ends_by(@today) }
+  }
+
+  claim every id: NoticeId, hash: Hash {
+    if @uploads.get(hash) is some(log) and log.past.has(id) { @stage(id, hash) is not none }
   }
 
 // A reply that had no effect on one claim. It may still have had one on the others that it named.
@@ -66,6 +82,7 @@ pub fn Archive.new(take policy: Policy) -> Archive {
   claim identical(result.policy, old policy)
   claim result.notices.is_empty() and result.claims.is_empty() and result.ignored.is_empty()
   claim result.packs.is_empty() and result.uploaders.is_empty() and result.hash_digits is none
+  claim result.uploads.is_empty()
 
   // No history starts too early for it.
   claim every day: Date { result.today <= day }
@@ -153,6 +170,10 @@ pub fn Archive.record(edit self, event: Event) fails Mistake {
     }
   }
 
+  // An upload counts under a claim if it came before the notice, or while the claim was open. That
+  // is settled at its line or the notice's, and only a withdrawal undoes it.
+  claim if succeeds { judges(old self, event, self) }
+
   // A notice is kept as it was sent, and replaces no other.
   claim if succeeds and event.action is :notice(notice) {
     not (old @notices).has(notice.id) and every id: NoticeId {
@@ -218,12 +239,21 @@ pub fn Archive.record(edit self, event: Event) fails Mistake {
   if event.date < @today { fail Mistake.out_of_order(event.date, @today) }
   match event.action {
     :upload(upload) => @add_upload(upload, event.date)
-    :notice(notice) => @add_notice(notice)
+    :notice(notice) => {
+      @add_notice(notice)
+      proof notice_reaches_every_upload(old self, event, self)
+    }
     :counter_notice(counter) => @add_reply(event, :counter_notice, counter.notice, counter.files)
     :withdrawal(withdrawal) => @add_reply(event, :withdrawal, withdrawal.notice, withdrawal.files)
     :suit(filing) => @add_reply(event, :suit, filing.notice, filing.files)
     :judgment(filing) => @add_reply(event, :judgment, filing.notice, filing.files)
     :dismissal(filing) => @add_reply(event, :dismissal, filing.notice, filing.files)
+  }
+
+  prove if event.action is not :notice(_) | :suit(_) | :judgment(_) {
+    every id: NoticeId, hash: Hash, day: Date {
+      if day >= event.date and @is_open(id, hash, day) { (old self).is_open(id, hash, day) }
+    }
   }
 
   @today = event.date
@@ -263,6 +293,31 @@ spec fn Archive.is_mistake_in(self, event: Event, mistake: Mistake) -> Bool {
       and hash.digits() != expected
       and (@hash_digits else event.action.hash_digits()) == expected
     :endless_wait => event.action is :counter_notice(_) and @policy.return_day(event.date) is none
+  }
+}
+
+spec fn judges(before: Archive, event: Event, after: Archive) -> Bool {
+  every who: Uploader, id: NoticeId, hash: Hash {
+    after.counts(who, id, hash)
+      == ((before.counts(who, id, hash) or before.is_earned_by(event, who, id, hash))
+        and after.stage(id, hash) is not some(:withdrawn(_)))
+  }
+}
+
+// Says whether an event is someone's upload under an open claim, or a notice of a file of theirs.
+pub spec fn Archive.is_earned_by(
+  self,
+  event: Event,
+  uploader: Uploader,
+  id: NoticeId,
+  hash: Hash,
+) -> Bool {
+  match event.action {
+    :upload(upload) =>
+      upload.uploader == uploader and upload.hash == hash and @is_open(id, hash, event.date)
+    :notice(notice) =>
+      notice.id == id and notice.files.has(hash) and @first_upload(uploader, hash) is not none
+    else => false
   }
 }
 
@@ -306,13 +361,41 @@ spec fn Archive.is_claimant(self, withdrawal: Withdrawal) -> Bool {
 }
 
 fn Archive.add_upload(edit self, upload: Upload, date: Date) {
+  proved require @today <= date
+
   @hash_digits = @common_length([upload.hash])
 
   edit contents = @packs.get_or_insert(upload.pack, Map())
   contents.get_or_insert(upload.hash, Set()).add(upload.name)
+  @add_uploader(upload.uploader, upload.hash, date)
+}
 
-  edit uploaders = @uploaders.get_or_insert(upload.hash, Map())
-  if not uploaders.has(upload.uploader) { uploaders[upload.uploader] = date }
+fn Archive.add_uploader(edit self, uploader: Uploader, hash: Hash, date: Date) {
+  proved require @today <= date
+
+  claim every who: Uploader, file: Hash {
+    @first_upload(who, file)
+      == if who == uploader and file == hash {
+        some((old self).first_upload(who, file) else date)
+      } else {
+        (old self).first_upload(who, file)
+      }
+  }
+
+  claim every who: Uploader, id: NoticeId, file: Hash {
+    @counts(who, id, file)
+      == ((old self).counts(who, id, file)
+        or (who == uploader
+          and file == hash
+          and @is_open(id, file, date)
+          and @stage(id, file) is not some(:withdrawn(_))))
+  }
+
+  edit uploaders = @uploaders.get_or_insert(hash, Map())
+  if not uploaders.has(uploader) { uploaders[uploader] = date }
+
+  @uploads.get_or_insert(hash, UploadLog()).add(uploader, date)
+  @today = date  // A log can't be ahead of its archive.
 }
 
 fn Archive.add_notice(edit self, notice: Notice) {
@@ -331,6 +414,28 @@ fn Archive.add_notice(edit self, notice: Notice) {
     }
 
     @claims.get_or_insert(hash, Map()).set(notice.id, :noticed)
+  }
+}
+
+proof fn notice_reaches_every_upload(before: Archive, event: Event, after: Archive) {
+  require identical(after.uploads, before.uploads)
+  require event.action is :notice(notice)
+    and not before.notices.has(notice.id)
+    and every id: NoticeId, hash: Hash {
+      after.stage(id, hash)
+        == if event.action.is_about(id, hash) {
+          some(Stage.noticed)
+        } else {
+          before.stage(id, hash)
+        }
+    }
+
+  claim judges(before, event, after)
+
+  prove every who: Uploader, id: NoticeId, hash: Hash {
+    if before.stage(id, hash) is none and before.uploads.get(hash) is some(log) {
+      log.counts(who, id, :noticed) == log.has_upload_by(who)
+    }
   }
 }
 
@@ -358,6 +463,43 @@ fn Archive.common_length(self, hashes: Hashes) -> Size {
 }
 
 fn Archive.add_reply(edit self, event: Event, reply: Reply, notice: NoticeId, listed: Hashes?) {
+  proved require @today <= event.date and match event.action {
+    :upload(_) | :notice(_) => false
+    :counter_notice(sent) =>
+      reply is :counter_notice and notice == sent.notice and listed == sent.files
+    :withdrawal(sent) => reply is :withdrawal and notice == sent.notice and listed == sent.files
+    :suit(sent) => reply is :suit and notice == sent.notice and listed == sent.files
+    :judgment(sent) => reply is :judgment and notice == sent.notice and listed == sent.files
+    :dismissal(sent) => reply is :dismissal and notice == sent.notice and listed == sent.files
+  }
+
+  claim if fails { identical(self, old self) }
+  claim succeeds
+    == ((old self).names_all(notice, listed)
+      and (reply is not :counter_notice or @policy.return_day(event.date) is not none))
+
+  claim if fails mistake {
+    match mistake {
+      :unknown_notice(id) => id == notice and not @notices.has(id)
+      :file_not_in_notice(id, hash) =>
+        id == notice and events.covers(listed, hash) and (old self).stage(id, hash) is none
+      :endless_wait => reply is :counter_notice and @policy.return_day(event.date) is none
+      else => false
+    }
+  }
+
+  claim keeps_verdicts(old self, self)
+  claim every id: NoticeId, hash: Hash {
+    @stage(id, hash)
+      == if succeeds
+          and event.action.is_about(id, hash)
+          and (old self).stage(id, hash) is some(was) {
+            some((old self).next_stage(was, event, hash) else was)
+          } else {
+            (old self).stage(id, hash)
+          }
+  }
+
   files = @files_in_reply(notice, listed)
   effective = if reply is :counter_notice {
     @policy.return_day(event.date) else fail Mistake.endless_wait
@@ -366,6 +508,7 @@ fn Archive.add_reply(edit self, event: Event, reply: Reply, notice: NoticeId, li
   }
 
   for hash in files {
+    invariant keeps_verdicts(old self, self)
     invariant every id: NoticeId, file: Hash {
       if id == notice
           and files.has(file)
@@ -385,11 +528,34 @@ fn Archive.add_reply(edit self, event: Event, reply: Reply, notice: NoticeId, li
     stage = @stage(notice, hash) else panic("a notice opens a claim against each of its files")
     objection = @objection_to_sender(event.action, hash)
     if objection is none and stage.after(reply, effective) is some(next) {
-      @claims[hash][notice] = next
+      @move_claim(notice, hash, stage, next, event.date)
     } else {
       reason = objection else :wrong_stage(stage)
       @ignored.push(IgnoredReply { date: event.date, reply, notice, hash, reason })
     }
+  }
+}
+
+fn Archive.move_claim(edit self, id: NoticeId, hash: Hash, stage: Stage, next: Stage, date: Date) {
+  proved require @today <= date and @stage(id, hash) == stage and stage is not :withdrawn(_)
+
+  claim every other: NoticeId, file: Hash {
+    @stage(other, file)
+      == if other == id and file == hash { some(next) } else { (old self).stage(other, file) }
+  }
+
+  claim keeps_verdicts(old self, self)
+
+  @claims[hash][id] = next
+  if next is :withdrawn(_) { return }  // It will never strike anyone again.
+  if edit @uploads.get(hash) is some(log) { log.move_claim(id, stage, next, date) }
+}
+
+// Says whether just the same uploads count as before, apart from those under a withdrawn claim.
+spec fn keeps_verdicts(before: Archive, after: Archive) -> Bool {
+  every who: Uploader, id: NoticeId, hash: Hash {
+    after.counts(who, id, hash)
+      == (before.counts(who, id, hash) and after.stage(id, hash) is not some(:withdrawn(_)))
   }
 }
 
@@ -424,6 +590,15 @@ fn Archive.has_uploaded(self, uploader: Uploader, hash: Hash) -> Bool {
 // The day on which someone first uploaded a file, or none if they never have.
 pub spec fn Archive.first_upload(self, uploader: Uploader, hash: Hash) -> Date? {
   (try @uploaders.get(hash)).get(uploader)
+}
+
+// Says whether someone has an upload that counts under a claim that isn't withdrawn. The claims on
+// `record` say which uploads do.
+internal spec fn Archive.counts(self, uploader: Uploader, id: NoticeId, hash: Hash) -> Bool {
+  @stage(id, hash) is some(stage)
+    and stage is not :withdrawn(_)
+    and @uploads.get(hash) is some(log)
+    and log.counts(uploader, id, stage)
 }
 
 pub spec fn Archive.holds(self, pack: Pack, hash: Hash) -> Bool {

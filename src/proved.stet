@@ -4,6 +4,8 @@ import time { Date }
 import ./archive { Archive }
 import ./events { Event }
 import ./names { Hash, NoticeId, Pack, Uploader }
+import ./plain_replay { archive_after }
+import ./policy { Policy }
 import ./report { HiddenFile, HiddenPack, Report }
 import ./strikes
 
@@ -64,44 +66,90 @@ spec fn gives(events: [Event], pack: Pack, hash: Hash) -> Bool {
   )
 }
 
-// Whoever has uploaded a file by the end of a day on which a claim against it is open keeps the
-// strike, unless that claim is withdrawn or the policy removes it.
+// Whoever uploads a file before a notice names it, or while that claim is open, keeps the strike
+// until the claim is withdrawn. If the policy removes strikes, they have it whenever it's open.
 pub fn strike_stays(
   before: Archive,
+  earning: Event,
   uploader: Uploader,
   id: NoticeId,
   hash: Hash,
   events: [Event],
   day: Date,
 ) -> Report {
-  proved require before.first_upload(uploader, hash) is some(uploaded) and uploaded <= before.today
-  proved require before.is_open(id, hash, before.today)
+  proved require before.is_earned_by(earning, uploader, id, hash)
   proved require before.stage(id, hash) is not some(:withdrawn(_))
-  proved require not before.policy.restoration_removes_strike
-  proved require every event in events {
-    event.date > before.today and not withdraws(event, id, hash)
-  }
+  proved require every event in events { not withdraws(event, id, hash) }
 
-  claim if succeeds {
+  claim if succeeds
+      and (not before.policy.restoration_removes_strike or lists_claim(result, id, hash)) {
     result.uploaders.any(standing => standing.uploader == uploader and standing.strikes.has(id))
   }
 
   var archive = copy before
+  archive.record(earning)
   for event in events {
-    invariant archive.first_upload(uploader, hash) == before.first_upload(uploader, hash)
-    invariant archive.is_open(id, hash, before.today)
-    invariant archive.stage(id, hash) is not some(:withdrawn(_))
+    invariant archive.counts(uploader, id, hash)
 
     archive.record(event)
   }
 
   archive.advance_to(day)
-  prove strikes.is_struck_over(archive, uploader, id, hash)
-  Report.of(archive)
+  prove if not before.policy.restoration_removes_strike or archive.is_open(id, hash, day) {
+    strikes.is_struck_over(archive, uploader, id, hash)
+  }
+
+  final = Report.of(archive)
+  prove if lists_claim(final, id, hash) { archive.is_open(id, hash, day) }
+  prove archive.first_upload(uploader, hash) is not none
+  final
+}
+
+spec fn lists_claim(report: Report, id: NoticeId, hash: Hash) -> Bool {
+  report.hidden_files.any(file => file.hash == hash and file.claims.any(open => open.notice == id))
 }
 
 spec fn withdraws(event: Event, id: NoticeId, hash: Hash) -> Bool {
   event.action is :withdrawal(_) and event.action.is_about(id, hash)
+}
+
+// Nobody has a notice's strike unless they uploaded one of its files before it, or while its claim
+// on that file was open.
+pub fn strike_is_earned(
+  policy: Policy,
+  uploader: Uploader,
+  id: NoticeId,
+  events: [Event],
+  day: Date,
+) -> Report {
+  claim if succeeds {
+    every standing in result.uploaders {
+      if standing.uploader == uploader and standing.strikes.has(id) {
+        has_earned(policy, events, uploader, id)
+      }
+    }
+  }
+
+  var archive = Archive.new(policy)
+  for at, event in events {
+    invariant identical(archive_after(policy, events[..at]), some(archive))
+    invariant every hash: Hash {
+      if archive.counts(uploader, id, hash) { has_earned(policy, events[..at], uploader, id) }
+    }
+
+    archive.record(event)
+  }
+
+  archive.advance_to(day)
+  Report.of(archive)
+}
+
+spec fn has_earned(policy: Policy, events: [Event], uploader: Uploader, id: NoticeId) -> Bool {
+  last = events.last() else return false
+  earlier = events[..events.size - 1]
+  has_earned(policy, earlier, uploader, id)
+    or (archive_after(policy, earlier) is some(archive)
+      and any hash: Hash { archive.is_earned_by(last, uploader, id, hash) })
 }
 
 // Once all of a notice's claims are withdrawn, nobody ever has a strike from it again.

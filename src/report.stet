@@ -296,8 +296,11 @@ fn standings(archive: Archive) -> List<Standing> {
     everyone.extend(uploaders.keys())
   }
 
+  in_order = everyone.keys().sorted()
+  prove every who: Uploader { in_order.has(who) == is_uploader(archive, who) }
+
   struck = strikes.by_uploader(archive)
-  everyone.keys().sorted().map(uploader => standing_of(archive, uploader, struck))
+  in_order.map(uploader => standing_of(archive, uploader, struck))
 }
 
 fn standing_of(

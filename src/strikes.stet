@@ -1,25 +1,23 @@
-// Which uploaders carry strikes. These are worked out from the claims and never stored, so a
-// withdrawal has nothing to undo.
+// Which uploaders carry strikes. These are worked out from the claims and the uploads, and never
+// stored, so a withdrawal has nothing to undo.
 import time { Date }
 import ./archive { Archive }
 import ./names { Hash, NoticeId, Uploader }
 import ./policy { Policy }
+import ./repeats { Repeats }
 import ./stages { Stage }
 
-// Says whether a claim counts against someone who first uploaded its file on `uploaded`.
-fn earns_strike(policy: Policy, stage: Stage, uploaded: Date, today: Date) -> Bool {
+// Says whether a claim strikes those whose uploads count under it.
+fn gives_strikes(policy: Policy, stage: Stage, today: Date) -> Bool {
   claim if stage is :withdrawn(_) { not result } else if stage.is_open(today) { result }
 
-  // After a finished wait or a dismissal, it stays with those who uploaded before the claim ended,
-  // unless the policy removes it.
+  // After a finished wait or a dismissal, its strikes stay unless the policy removes them.
   claim if stage is :countered(end) | :dismissed(end) and end <= today {
-    result == (uploaded < end and not policy.restoration_removes_strike)
+    result == not policy.restoration_removes_strike
   }
 
   if stage is :withdrawn(_) { return false }
-  if stage.is_open(today) { return true }
-
-  not policy.restoration_removes_strike and stage.is_open(uploaded)
+  stage.is_open(today) or not policy.restoration_removes_strike
 }
 
 pub spec fn is_struck_over(
@@ -29,8 +27,8 @@ pub spec fn is_struck_over(
   hash: Hash,
 ) -> Bool {
   archive.stage(notice, hash) is some(stage)
-    and archive.first_upload(uploader, hash) is some(uploaded)
-    and earns_strike(archive.policy, stage, uploaded, archive.today)
+    and archive.counts(uploader, notice, hash)
+    and gives_strikes(archive.policy, stage, archive.today)
 }
 
 pub spec fn is_struck(archive: Archive, uploader: Uploader, notice: NoticeId) -> Bool {
@@ -61,7 +59,7 @@ pub fn by_uploader(archive: Archive) -> Map<Uploader, Set<NoticeId>> {
   }
 
   var strikes = Map<Uploader, Set<NoticeId>>()
-  for hash, uploaders in archive.uploaders {
+  for hash, log in archive.uploads {
     invariant every who: Uploader, id: NoticeId {
       lists(strikes, who, id) == any seen: Hash {
         not _rest.has(seen) and is_struck_over(archive, who, id, seen)
@@ -69,7 +67,7 @@ pub fn by_uploader(archive: Archive) -> Map<Uploader, Set<NoticeId>> {
     }
 
     claims = archive.claims.get(hash) else continue
-    earliest_first = uploaders.entry_list().sorted_by(entry => entry.value)
+    index = Repeats.of(log.entries)
     spec before_file = strikes
     for notice, stage in claims {
       invariant every who: Uploader, id: NoticeId {
@@ -78,21 +76,16 @@ pub fn by_uploader(archive: Archive) -> Map<Uploader, Set<NoticeId>> {
             or (not _rest.has(id) and is_struck_over(archive, who, id, hash)))
       }
 
+      if not gives_strikes(archive.policy, stage, archive.today) { continue }
+      counted = log.counted(index, notice, stage)
       spec before_claim = strikes
-      for at, first in earliest_first {
+      for at, uploader in counted {
         invariant every who: Uploader, id: NoticeId {
           lists(strikes, who, id)
-            == (lists(before_claim, who, id)
-              or (id == notice and earliest_first[..at].any(seen => seen.key == who)))
+            == (lists(before_claim, who, id) or (id == notice and counted[..at].has(who)))
         }
 
-        invariant every seen in earliest_first[..at] {
-          earns_strike(archive.policy, stage, seen.value, archive.today)
-        }
-
-        // If this upload came too late for a strike, so did all the rest.
-        if not earns_strike(archive.policy, stage, first.value, archive.today) { break }
-        strikes.get_or_insert(first.key, Set()).add(notice)
+        strikes.get_or_insert(uploader, Set()).add(notice)
       }
     }
   }
