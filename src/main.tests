@@ -310,3 +310,40 @@ test "the order of one day's lines decides who is struck" with scenarios {
     """
   expect_report(lines, "--on 2026-04-01", expected)
 }
+
+test "a name's stray spaces are shown" with scenarios {
+  lines = [
+    upload_line("03-02", "ann", "art", "aa", " title.png"),
+    upload_line("03-02", "ann ", "art ", "bb"),
+    upload_line("03-02", "Ann", "fan art", "cc"),
+    line("03-03", "notice", `"id":"N1 ","claimant":"Moth Games ","files":["aa"]`),
+    upload_line("03-04", "ann", " mix"),
+    line("03-05", "withdrawal", `"notice":"N1 ","claimant":"Moth Games"`),
+  ]
+  expected = """
+    As of 2026-03-05
+
+    Hidden files:
+      aa: no return date
+        notice "N1 " from "Moth Games ": unanswered
+        in art as " title.png"
+        in " mix" as title.png
+
+    Hidden packs:
+      art: no return date (holds aa)
+      " mix": no return date (holds aa)
+
+    Packs that may be shown:
+      "art "
+      fan art
+
+    Uploaders:
+      Ann: clear
+      ann: warned, 1 strike ("N1 ")
+      "ann ": clear
+
+    Replies with no effect:
+      2026-03-05 withdrawal on "N1 " for aa: the sender isn't the notice's claimant
+    """
+  expect_report(lines, "--on 2026-03-05", expected)
+}
