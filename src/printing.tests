@@ -1,3 +1,4 @@
+import ./names { Claimant, NoticeId, Pack, Uploader }
 import ./samples { counter, dismissal, judgment, notice, replayed, suit, upload, withdrawal }
 
 test "a report as text" {
@@ -57,4 +58,34 @@ test "a name can't forge a line" {
   text = as_text(Report.of(replayed([upload(1, "ann", "mine\n  art", "aa")])))
   expect not text.lines().has("  art")
   expect text.contains("Hidden files: none\n")
+}
+
+const roles: List<Text> = ["UPLOADER", "HIDDEN", "SHOWN", "FILE", "NOTICE", "CLAIMANT"]
+
+// A report with a line of every kind. Each name is its role, except that `role` gets `name`.
+fn text_with(role: Str, name: Str) -> Text {
+  [uploader, hidden, shown, file, id, claimant] =
+    roles.map(each => if each == role { Text(name) } else { each }) else panic("there are six")
+  as_text(Report.of(replayed([
+    upload(1, Uploader(uploader), Pack(hidden), "aa", file),
+    upload(1, Uploader(uploader), Pack(shown), "bb"),
+    notice(2, NoticeId(id), "aa", Claimant(claimant)),
+    dismissal(3, NoticeId(id)),
+  ])))
+}
+
+test "a name is quoted wherever it's printed, just if it begins or ends with a space" {
+  role = each(roles)
+  (before, after) = (each("", " ", "  ", "\u{a0}"), each("", " ", "  ", "\u{a0}"))
+  name = before + each("x", "a b", `"`, `\`) + after
+  is_quoted = before is " " | "  " or after is " " | "  "
+  plain = text_with(role, role)
+  expect plain.contains(role)
+  expect text_with(role, name) == plain.replace(role, if is_quoted { "\"{name}\"" } else { name })
+}
+
+test "a file's name may be empty or all spaces, and a quoted name can't forge a line" {
+  expect text_with("FILE", "").contains(" as \n")
+  expect text_with("FILE", " ").contains(" as \" \"\n")
+  expect text_with("FILE", " a\nb").contains(" as \" a\u{fffd}b\"\n")
 }
