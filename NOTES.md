@@ -22,10 +22,6 @@ SPEC.md is a short brief. Each question has the answer that the program gives to
 8. **Should a reply with no effect be listed once, or for each file?** For each file, with its own
    reason. So 2,000 repeated suits on a notice of 2,000 files, 118 KB in all, make a report of 214
    MB and take 1.3 GB. Listing such a reply once would change the report's format.
-9. **Are names that look alike the same name?** No. `Ann` and `ann` have separate strikes, and a
-   pack named `art` with a space after it looks like a hidden `art` in the text report's shown
-   packs. The JSON report tells them apart. The alternative is to refuse such names, or to quote
-   them.
 10. **When does a day begin?** Without `--on`, at midnight in UTC. West of there, a file returns
     some hours before the claimant's last day is over, unless the archive passes its own date.
 
@@ -54,7 +50,8 @@ SPEC.md is a short brief. Each question has the answer that the program gives to
 - Nothing leaves a pack. A new file under an old name is added beside the old file.
 - A suspended uploader's uploads and counter notices still count. Suspension is only reported, and
   is lifted when the strikes fall below the limit.
-- The names of notices, packs, uploaders and claimants can't be blank, and are compared exactly.
+- The names of notices, packs, uploaders and claimants can't be blank, and are compared exactly, so
+  `Ann` and `ann` have separate strikes.
 - A file or a pack that the history never mentions isn't hidden.
 - A counter notice whose wait would run past the year 9999 is a mistake in the history.
 - The text report prints control characters in names as U+FFFD. The JSON report keeps them.

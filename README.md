@@ -12,6 +12,10 @@ That prints [example/report.txt](example/report.txt), or with `--json`,
 The report is for the end of the `--on` day, which is today in UTC by default. Without a history
 file, it reads standard input.
 
+The text report puts a name that begins or ends with a space (U+0020) between double quotes, with
+nothing escaped. Other look-alike names aren't marked, such as one with a no-break space, a letter
+from another alphabet or quotes of its own. The JSON report gives every name exactly.
+
 It exits with 1 for a mistake in the policy or the history, and prints no report. It exits with 2 if
 an option is wrong, or a file can't be read or the report written.
 

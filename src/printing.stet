@@ -9,7 +9,9 @@ pub fn as_text(report: Report) -> Text {
   var lines: List<Text> = ["As of {report.date}"]
   lines.append(section("Hidden files", report.hidden_files.flat_map(file => file_lines(file))))
   lines.append(section("Hidden packs", report.hidden_packs.map(pack => pack_line(pack))))
-  lines.append(section("Packs that may be shown", report.shown_packs.map(pack => Text(pack))))
+  lines.append(
+    section("Packs that may be shown", report.shown_packs.map(pack => marked(Str(pack))))
+  )
   lines.append(section("Uploaders", report.uploaders.map(standing => standing_line(standing))))
   lines.append(
     section("Replies with no effect", report.ignored_replies.map(reply => ignored_line(reply)))
@@ -28,29 +30,39 @@ fn section(title: Str, entries: [Text]) -> List<Text> {
 fn file_lines(file: HiddenFile) -> List<Text> {
   var lines: List<Text> = ["{file.hash}: {outlook(file.return_day)}"]
   for open in file.claims {
-    lines.push("  notice {open.notice} from {open.claimant}: {describe(open.stage)}")
+    (notice, claimant) = (marked(Str(open.notice)), marked(Str(open.claimant)))
+    lines.push("  notice {notice} from {claimant}: {describe(open.stage)}")
   }
 
-  for each in file.copies { lines.push("  in {each.pack} as {each.name}") }
+  for each in file.copies {
+    lines.push("  in {marked(Str(each.pack))} as {marked(each.name)}")
+  }
+
   lines
 }
 
 fn pack_line(pack: HiddenPack) -> Text {
   causes = pack.hidden_files.map(hash => Text(hash)).join(", ")
-  "{pack.pack}: {outlook(pack.return_day)} (holds {causes})"
+  "{marked(Str(pack.pack))}: {outlook(pack.return_day)} (holds {causes})"
 }
 
 fn standing_line(standing: Standing) -> Text {
-  start = "{standing.uploader}: {standing.status.name}"
+  start = "{marked(Str(standing.uploader))}: {standing.status.name}"
   if standing.strikes.is_empty() { return start }
 
-  notices = standing.strikes.map(id => Text(id)).join(", ")
+  notices = standing.strikes.map(id => marked(Str(id))).join(", ")
   "{start}, {standing.strikes.size.with_noun("strike", "strikes")} ({notices})"
 }
 
 fn ignored_line(ignored: IgnoredReply) -> Text {
   reply = ignored.reply.name.replace("_", " ")
-  "{ignored.date} {reply} on {ignored.notice} for {ignored.hash}: {explain(ignored.reason)}"
+  notice = marked(Str(ignored.notice))
+  "{ignored.date} {reply} on {notice} for {ignored.hash}: {explain(ignored.reason)}"
+}
+
+// A space at either end of a name can't be seen, so the name would pass for another one.
+fn marked(name: Str) -> Text {
+  if name.starts_with(" ") or name.ends_with(" ") { "\"{name}\"" } else { name }
 }
 
 fn outlook(return_day: Date?) -> Text {
