@@ -9,7 +9,8 @@ uploader's standing. NOTES.md has the decisions that the brief left open.
 
 That prints [example/report.txt](example/report.txt), or with `--json`,
 [example/report.json](example/report.json), where a `return_day` is left out if there's none yet.
-The report is for the end of the `--on` day, which is today in UTC by default. Without a history
+The report is for the end of the `--on` day, which is today in UTC by default. An archive in another
+time zone should pass its own date, or a file may return some hours early or late. Without a history
 file, it reads standard input.
 
 The text report puts a name that begins or ends with a space (U+0020) between double quotes, with
@@ -46,9 +47,13 @@ A file is hidden while any claim against it is open, and a pack while any of its
 | `dismissal` | `notice`, `files`? | Ends claims that are in court or upheld. |
 
 Leaving out `files`? means all of the notice's files. A reply from the wrong sender, or at the wrong
-stage, is listed in the report as having no effect. A date out of order, a repeated or unknown
-notice, a file that its notice didn't name, a hash of another length than the history's first, or an
-unknown field is a mistake, even after the `--on` day.
+stage, is listed in the report as having no effect. It's listed for each file, so the report grows
+as such replies times their files: 2,000 repeated suits on a notice of 2,000 files make a report of
+over 200 MB, and take over 1 GB of memory.
+
+A date out of order, a repeated or unknown notice, a file that its notice didn't name, a hash of
+another length than the history's first, or an unknown field is a mistake, even after the `--on`
+day.
 
 ## Strikes
 
