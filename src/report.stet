@@ -263,6 +263,10 @@ fn hidden_packs(archive: Archive, files: Map<Hash, Visibility>) -> List<HiddenPa
   claim every hidden in result { gives_hidden_files(archive, hidden) }
 
   packs = archive.packs.keys().filter(pack => holds_any(archive, pack, files))
+  prove every pack: Pack {
+    packs.has(pack) == (archive.packs.has(pack) and archive.is_pack_hidden(pack))
+  }
+
   packs.map(pack => hidden_pack(archive, pack, files))
 }
 
