@@ -296,6 +296,7 @@ spec fn Archive.is_mistake_in(self, event: Event, mistake: Mistake) -> Bool {
   }
 }
 
+// Says whether just the uploads count that did before the event, or that it made count.
 spec fn judges(before: Archive, event: Event, after: Archive) -> Bool {
   every who: Uploader, id: NoticeId, hash: Hash {
     after.counts(who, id, hash)
@@ -571,6 +572,14 @@ fn Archive.objection_to_sender(self, action: Action, hash: Hash) -> Reason? {
 // Returns the files that a reply is about, and fails unless its notice named them all.
 fn Archive.files_in_reply(self, id: NoticeId, listed: Hashes?) -> Set<Hash> {
   claim succeeds == @names_all(id, listed)
+  claim if fails mistake {
+    match mistake {
+      :unknown_notice(named) => named == id and not @notices.has(id)
+      :file_not_in_notice(named, hash) =>
+        named == id and events.covers(listed, hash) and @stage(id, hash) is none
+      else => false
+    }
+  }
 
   notice = @notices.get(id) else fail Mistake.unknown_notice(id)
   files = Set.of(listed else notice.files)

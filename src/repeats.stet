@@ -65,8 +65,6 @@ pub fn Repeats.skip(self, from: Size, start: Size) -> Size {
 
   var at = from
   while at < @previous.size and @previous[at] >= start {
-    invariant from <= at and every skipped in from..at { @is_repeat(skipped, start) }
-
     block = @blocks[at]
     at = if block.least_previous >= start { block.end } else { at + 1 }
   }

@@ -102,8 +102,7 @@ fn UploadLog.counted_in(self, index: Repeats, period: Period) -> List<Uploader> 
 
   // If one upload came after the claim had ended, so did the rest of the period's.
   while at < period.end and period.stage.is_open(@entries[at].date) {
-    invariant period.start <= at
-    invariant every who in found { @counts_in(period, who) }
+    // Only repeats have been skipped, which is what `misses_nobody` needs.
     invariant every seen in period.start..min(at, period.end) {
       index.is_repeat(seen, period.start) or found.has(@entries[seen].uploader)
     }
