@@ -155,7 +155,9 @@ Besides examples, the tests compare whole reports on random histories with a day
 event by event and through `report_on` from JSON Lines. They check the strikes after each line of
 random histories whose claims end and reopen often. They also run a history of 160,000 events
 (40 MB), which takes under a second and about 250 MB, and check that a file with 80,000 uploads and
-as many notices isn't much slower than its size calls for, even if its claims reopen.
+as many notices isn't much slower than its size calls for, even if its claims reopen. A strike is
+found again for each reopening in which it's earned again, so 1,000 claims that each reopen 80 times
+for the same 1,000 uploaders take about three seconds.
 
 ## What's checked at run time
 
