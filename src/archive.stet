@@ -508,6 +508,23 @@ fn Archive.add_reply(edit self, event: Event, reply: Reply, notice: NoticeId, li
     event.date
   }
 
+  // The reply names just the claims that the loop visits.
+  prove every id: NoticeId, hash: Hash {
+    if @stage(id, hash) is not none {
+      event.action.is_about(id, hash) == (id == notice and files.has(hash))
+    }
+  }
+
+  // The loop does to each what the reply should.
+  prove every hash: Hash, stage: Stage {
+    @next_stage(stage, event, hash)
+      == if @objection_to_sender(event.action, hash) is none {
+        stage.after(reply, effective)
+      } else {
+        none
+      }
+  }
+
   for hash in files {
     invariant keeps_verdicts(old self, self)
     invariant every id: NoticeId, file: Hash {
