@@ -13,11 +13,16 @@ None.
 5. A claimant gets the whole waiting period to go to court, and a file that is before a court stays
    hidden.
 6. Nothing stays hidden without an open claim: it returns on the day that the report gave, unless a
-   new notice or a court filing comes first. A withdrawal can bring it back sooner, and a pack also
-   waits for any claimed file that is added to it.
+   new notice or a court filing comes first. A withdrawal can bring it back sooner. A pack also
+   waits for any claimed file that is added to it, but not for one that has been taken out.
 7. Nobody carries a notice's strike just for uploads made while its claim on that file had ended.
-8. Whoever uploads a file before a notice names it, or while that claim is open, carries the strike
-   until a withdrawal or the policy removes it.
+8. Whoever has an upload of a file standing when a notice names it, or uploads it while that claim
+   is open, carries the strike until a withdrawal or the policy removes it.
+9. Only a pack's owner or the staff can take out another person's upload, and a removal touches no
+   other pack.
+10. Taking a file out never ends or shortens a claim, or removes a strike already earned.
+11. No pack is shown while it holds a file with an open claim, under any name, however often that
+    file has left and come back.
 
 ## Other rules
 
@@ -36,14 +41,25 @@ None.
   upload, and to use one hash function throughout, or a claim can't follow the file there. A hash of
   another length is refused, but one from another function of the same length can't be noticed.
 - Anyone's upload of a claimed file keeps a pack hidden past its return day, since rule 2 comes
-  before rule 6. The history doesn't say who owns a pack, so the archive decides who may add to one.
+  before rule 6, until it's taken out. Anyone may add to a pack.
+- A pack's owner is its first uploader, for good, even once it's empty.
+- An upload that was taken out before a notice earns no strike from it, whoever took it out. Its
+  sender may still counter, and stays in the report.
+- A hidden file lists only the copies still held, and stays listed even with none.
+- Packs, their files and the files' names keep the order of their first uploads, even after leaving
+  and coming back.
+- A removal that takes out the sender's own uploads has had an effect, even if other people's
+  matching uploads stay. One that names a file or a name that the pack never had is no mistake.
+- An empty pack is listed only as empty. The library's single answers say that it isn't hidden.
 - A reply with no effect is listed for each file, with its own reason.
 - Without `--on`, a day begins at midnight in UTC.
-- Nothing leaves a pack. A new file under an old name is added beside the old file.
+- Only a removal takes a file out of a pack. A new file under an old name is added beside the old
+  file, and a removal by that name alone matches both.
 - A suspended uploader's uploads and counter notices still count. Suspension is only reported, and
   is lifted when the strikes fall below the limit.
 - The names of notices, packs, uploaders and claimants can't be blank, and are compared exactly, so
-  `Ann` and `ann` have separate strikes.
+  `Ann` and `ann` have separate strikes. A removal compares a file's name exactly too, and an empty
+  `name` matches only an empty name.
 - A file or a pack that the history never mentions isn't hidden.
 - A counter notice whose wait would run past the year 9999 is a mistake in the history.
 - The text report prints control characters in names as U+FFFD. The JSON report keeps them.
