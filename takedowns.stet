@@ -4,6 +4,7 @@ pub module
 
 import time { Date }
 import ./src/archive
+import ./src/contents
 import ./src/events
 import ./src/history
 import ./src/names
@@ -34,6 +35,7 @@ pub type CourtFiling = events.CourtFiling
 pub type Hashes = events.Hashes
 
 pub type Archive = archive.Archive
+pub type Contents = contents.Contents
 pub type Mistake = archive.Mistake
 pub type IgnoredReply = archive.IgnoredReply
 pub type Reason = archive.Reason

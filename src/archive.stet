@@ -1,5 +1,6 @@
 // An archive's files, packs and claims, as they stand on one day.
 import time { Date }
+import ./contents { Contents }
 import ./events { Action, Event, Hashes, Notice, Upload, Withdrawal }
 import ./names { Hash, NoticeId, Pack, Uploader }
 import ./policy { Policy }
@@ -12,8 +13,7 @@ pub type Archive {
   pub readonly today: Date,
   pub readonly notices: Map<NoticeId, Notice> = Map(),
   pub readonly claims: Map<Hash, Map<NoticeId, Stage>> = Map(),
-  // Each pack's files, and the names that they have in it.
-  pub readonly packs: Map<Pack, Map<Hash, Set<Text>>> = Map(),
+  pub readonly packs: Map<Pack, Contents> = Map(),
   // Who has uploaded each file, and when they first did.
   pub readonly uploaders: Map<Hash, Map<Uploader, Date>> = Map(),
   internal readonly uploads: Map<Hash, UploadLog> = Map(),
@@ -366,8 +366,8 @@ fn Archive.add_upload(edit self, upload: Upload, date: Date) {
 
   @hash_digits = @common_length([upload.hash])
 
-  edit contents = @packs.get_or_insert(upload.pack, Map())
-  contents.get_or_insert(upload.hash, Set()).add(upload.name)
+  edit contents = @packs.get_or_insert_by(upload.pack, () => Contents(upload.uploader))
+  contents.add(upload.uploader, upload.hash, upload.name)
   @add_uploader(upload.uploader, upload.hash, date)
 }
 
@@ -628,11 +628,11 @@ internal spec fn Archive.counts(self, uploader: Uploader, id: NoticeId, hash: Ha
 }
 
 pub spec fn Archive.holds(self, pack: Pack, hash: Hash) -> Bool {
-  @packs.get(pack) is some(contents) and contents.has(hash)
+  @packs.get(pack) is some(contents) and contents.holds(hash)
 }
 
 pub spec fn Archive.holds_as(self, pack: Pack, hash: Hash, name: Text) -> Bool {
-  @packs.get(pack) is some(contents) and contents.get(hash) is some(names) and names.has(name)
+  @packs.get(pack) is some(contents) and contents.holds_as(hash, name)
 }
 
 // Returns none if that notice didn't name that file.
@@ -660,5 +660,5 @@ pub fn Archive.is_pack_hidden(self, pack: Pack) -> Bool {
   claim result == any hash: Hash { @holds(pack, hash) and @is_file_hidden(hash) }
 
   contents = @packs.get(pack) else return false
-  contents.any((hash, _) => @is_file_hidden(hash))
+  contents.files().any(hash => @is_file_hidden(hash))
 }

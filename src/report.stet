@@ -198,27 +198,17 @@ fn copies_of_claimed_files(archive: Archive) -> Map<Hash, List<FileCopy>> {
     }
 
     spec before_pack = copies
-    for hash, names in contents {
+    held = contents.named_files()
+    for at, (hash, name) in held {
       invariant every file: Hash, each: FileCopy {
         lists_copy(copies, file, each)
           == (lists_copy(before_pack, file, each)
-            or (each.pack == pack and not _rest.has(file) and is_claimed_copy(archive, file, each)))
+            or (each.pack == pack
+              and archive.claims.has(file)
+              and held[..at].has((file, each.name))))
       }
 
-      if not archive.claims.has(hash) { continue }
-      spec before_file = copies
-      for name in names {
-        invariant every file: Hash, each: FileCopy {
-          lists_copy(copies, file, each)
-            == (lists_copy(before_file, file, each)
-              or (each.pack == pack
-                and file == hash
-                and names.has(each.name)
-                and not _rest.has(each.name)))
-        }
-
-        copies.get_or_insert(hash, []).push(FileCopy { pack, name })
-      }
+      if archive.claims.has(hash) { copies.get_or_insert(hash, []).push(FileCopy { pack, name }) }
     }
   }
 
@@ -238,7 +228,7 @@ fn open_claims(archive: Archive, hash: Hash) -> List<OpenClaim> {
 fn holds_any(archive: Archive, pack: Pack, files: Map<Hash, Visibility>) -> Bool {
   claim if visibility.are_hidden_files(archive, files) { result == archive.is_pack_hidden(pack) }
 
-  archive.packs.get(pack) is some(contents) and contents.any((hash, _) => files.has(hash))
+  archive.packs.get(pack) is some(contents) and contents.stays.any(stay => files.has(stay.hash))
 }
 
 fn shown_packs(archive: Archive, files: Map<Hash, Visibility>) -> List<Pack> {
@@ -276,7 +266,7 @@ fn hidden_pack(archive: Archive, pack: Pack, files: Map<Hash, Visibility>) -> Hi
   claim result.pack == pack and gives_hidden_files(archive, result)
   claim is_pack_forecast(archive, pack, result.return_day)
 
-  causes = archive.packs[pack].keys().filter(hash => files.has(hash))
+  causes = archive.packs[pack].files().filter(hash => files.has(hash))
   return_day = visibility.longest(causes.map(hash => files[hash])).return_day()
   HiddenPack { pack, return_day, hidden_files: causes }
 }

@@ -88,7 +88,7 @@ pub fn of_pack(archive: Archive, pack: Pack) -> Visibility {
   }
 
   contents = archive.packs.get(pack) else return :shown
-  longest(contents.keys().map(hash => of_file(archive, hash)))
+  longest(contents.files().map(hash => of_file(archive, hash)))
 }
 
 pub fn longest(visibilities: [Visibility]) -> Visibility {
