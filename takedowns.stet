@@ -32,6 +32,8 @@ pub type Notice = events.Notice
 pub type CounterNotice = events.CounterNotice
 pub type Withdrawal = events.Withdrawal
 pub type CourtFiling = events.CourtFiling
+pub type Removal = events.Removal
+pub type StaffRemoval = events.StaffRemoval
 pub type Hashes = events.Hashes
 
 pub type Archive = archive.Archive

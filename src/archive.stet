@@ -1,6 +1,6 @@
 // An archive's files, packs and claims, as they stand on one day.
 import time { Date }
-import ./contents { Contents }
+import ./contents { Contents, Filter }
 import ./events { Action, Event, Hashes, Notice, Upload, Withdrawal }
 import ./names { Hash, NoticeId, Pack, Uploader }
 import ./policy { Policy }
@@ -35,6 +35,10 @@ pub type Archive {
     if @holds(pack, hash) { @hash_digits == hash.digits() }
   }
 
+  claim every pack: Pack {
+    if @packs.has(pack) { @hash_digits is not none }
+  }
+
   // A file's log has just its uploaders, no day that's still to come, and no claim that isn't real.
   claim every uploader: Uploader, hash: Hash {
     (@first_upload(uploader, hash) is not none)
@@ -59,6 +63,7 @@ pub type Mistake =
   | out_of_order(date: Date, today: Date)
   | repeated_notice(NoticeId)
   | unknown_notice(NoticeId)
+  | unknown_pack(Pack)
   | file_not_in_notice(NoticeId, Hash)
   | wrong_hash_length(Hash, expected: Size)
   | endless_wait
@@ -69,6 +74,7 @@ Mistake is Shown {
       :out_of_order(date, today) => "{date} is out of order, since the history has reached {today}"
       :repeated_notice(id) => "there is already a notice {id}"
       :unknown_notice(id) => "there is no notice {id}"
+      :unknown_pack(pack) => "there is no pack {pack}"
       :file_not_in_notice(id, hash) => "notice {id} doesn't name the file {hash}"
       :wrong_hash_length(hash, expected) =>
         "the hash {hash} has {hash.digits().with_noun("digit", "digits")}, "
@@ -113,11 +119,20 @@ pub fn Archive.record(edit self, event: Event) fails Mistake {
     if not event.action.is_about(id, hash) { @stage(id, hash) == (old self).stage(id, hash) }
   }
 
-  // No file leaves a pack, and an upload always reaches its own.
-  claim every pack: Pack, hash: Hash {
-    if (old self).holds(pack, hash) { @holds(pack, hash) }
+  // An upload leaves a pack only by a removal from that pack, which its own uploader, the pack's
+  // owner or the staff sent.
+  claim every who: Uploader, pack: Pack, hash: Hash, name: Text {
+    if (old self).stands(who, pack, hash, name) and not @stands(who, pack, hash, name) {
+      match event.action {
+        :removal(sent) =>
+          sent.pack == pack and (sent.uploader == who or (old self).owner(pack) == sent.uploader)
+        :staff_removal(sent) => sent.pack == pack
+        else => false
+      }
+    }
   }
 
+  // An upload always reaches its own pack.
   claim if event.action is :upload(upload)
       and event.date >= old @today
       and event.action.has_hashes_of(old @hash_digits) {
@@ -129,36 +144,27 @@ pub fn Archive.record(edit self, event: Event) fails Mistake {
     @hash_digits == (old @hash_digits else event.action.hash_digits())
   }
 
-  // Only an upload changes the packs or the uploaders, and only a notice adds to the notices.
-  claim if event.action is not :upload(_) {
-    identical(@packs, old @packs) and identical(@uploaders, old @uploaders)
+  // Only an upload or a removal changes the packs, only an upload the uploaders, and only a notice
+  // the notices.
+  claim if event.action is not :upload(_) | :removal(_) | :staff_removal(_) {
+    identical(@packs, old @packs)
   }
 
+  claim if event.action is not :upload(_) { identical(@uploaders, old @uploaders) }
   claim if event.action is not :notice(_) { identical(@notices, old @notices) }
 
-  // An upload adds its pack, its file and its name, and nothing else.
-  claim if succeeds and event.action is :upload(upload) {
+  // Only an upload makes a pack, and its sender owns it for good.
+  claim if succeeds {
     every pack: Pack {
-      @packs.has(pack) == ((old @packs).has(pack) or pack == upload.pack)
+      @owner(pack) == ((old self).owner(pack) else event.action.adds_to(pack))
     }
   }
 
-  claim if succeeds and event.action is :upload(upload) {
-    every pack: Pack, hash: Hash {
-      @holds(pack, hash)
-        == ((old self).holds(pack, hash) or (pack == upload.pack and hash == upload.hash))
-    }
-  }
+  // An upload stands from its line until a removal takes it out, and nothing else stands.
+  claim if succeeds { moves_files(old self, event, self) }
 
-  claim if succeeds and event.action is :upload(upload) {
-    every pack: Pack, hash: Hash, name: Text {
-      @holds_as(pack, hash, name)
-        == ((old self).holds_as(pack, hash, name)
-          or (pack == upload.pack and hash == upload.hash and name == upload.name))
-    }
-  }
-
-  // It makes just its sender an uploader of just its file, and keeps the day of their first upload.
+  // An upload makes just its sender an uploader of just its file, and keeps the day of their first
+  // upload.
   claim if succeeds and event.action is :upload(upload) {
     every uploader: Uploader, hash: Hash {
       @first_upload(uploader, hash)
@@ -209,7 +215,7 @@ pub fn Archive.record(edit self, event: Event) fails Mistake {
   }
 
   // Nothing that an uploader can do, even a counter notice, puts a hidden file back on the spot.
-  claim if event.action is :upload(_) | :counter_notice(_) {
+  claim if event.action is :upload(_) | :counter_notice(_) | :removal(_) {
     every hash: Hash {
       if (old self).is_claimed_on(hash, event.date) { @is_claimed_on(hash, event.date) }
     }
@@ -248,6 +254,8 @@ pub fn Archive.record(edit self, event: Event) fails Mistake {
     :suit(filing) => @add_reply(event, :suit, filing.notice, filing.files)
     :judgment(filing) => @add_reply(event, :judgment, filing.notice, filing.files)
     :dismissal(filing) => @add_reply(event, :dismissal, filing.notice, filing.files)
+    :removal(sent) => @add_removal(sent.uploader, sent.pack, sent.hash, sent.name)
+    :staff_removal(sent) => @add_removal(none, sent.pack, sent.hash, sent.name)
   }
 
   prove if event.action is not :notice(_) | :suit(_) | :judgment(_) {
@@ -270,6 +278,8 @@ pub spec fn Archive.is_valid(self, event: Event) -> Bool {
     :withdrawal(withdrawal) => @names_all(withdrawal.notice, withdrawal.files)
     :suit(filing) | :judgment(filing) | :dismissal(filing) =>
       @names_all(filing.notice, filing.files)
+    :removal(removal) => @packs.has(removal.pack)
+    :staff_removal(removal) => @packs.has(removal.pack)
   }
 }
 
@@ -288,11 +298,22 @@ spec fn Archive.is_mistake_in(self, event: Event, mistake: Mistake) -> Bool {
     :out_of_order(date, today) => date == event.date and today == @today and date < today
     :repeated_notice(id) => event.action is :notice(notice) and notice.id == id and @notices.has(id)
     :unknown_notice(id) => event.action.replies_to() == id and not @notices.has(id)
+    :unknown_pack(pack) => event.action.removes_from() == pack and not @packs.has(pack)
     :file_not_in_notice(id, hash) => event.action.is_about(id, hash) and @stage(id, hash) is none
     :wrong_hash_length(hash, expected) => event.action.brings(hash)
       and hash.digits() != expected
       and (@hash_digits else event.action.hash_digits()) == expected
     :endless_wait => event.action is :counter_notice(_) and @policy.return_day(event.date) is none
+  }
+}
+
+// Says whether just the uploads stand that the event made, or that stood and weren't taken out.
+spec fn moves_files(before: Archive, event: Event, after: Archive) -> Bool {
+  every who: Uploader, pack: Pack, hash: Hash, name: Text {
+    after.stands(who, pack, hash, name)
+      == (event.action.is_upload_of(who, pack, hash, name)
+        or (before.stands(who, pack, hash, name)
+          and not event.action.takes_out(before.owner(pack), who, pack, hash, name)))
   }
 }
 
@@ -325,7 +346,7 @@ pub spec fn Archive.is_earned_by(
 // What an event does to a claim that it names, or none if it should do nothing.
 spec fn Archive.next_stage(self, stage: Stage, event: Event, hash: Hash) -> Stage? {
   match event.action {
-    :upload(_) | :notice(_) => none
+    :upload(_) | :notice(_) | :removal(_) | :staff_removal(_) => none
     :counter_notice(counter) => if @has_uploaded(counter.uploader, hash) {
       stage.after(:counter_notice, try @policy.return_day(event.date))
     } else {
@@ -353,7 +374,7 @@ spec fn Archive.may_end_by(self, event: Event, id: NoticeId, hash: Hash, day: Da
       and @first_upload(counter.uploader, hash) is not none
       and @policy.return_day(event.date) is some(end)
       and day >= end
-    :upload(_) | :notice(_) | :suit(_) | :judgment(_) => false
+    :upload(_) | :notice(_) | :suit(_) | :judgment(_) | :removal(_) | :staff_removal(_) => false
   }
 }
 
@@ -397,6 +418,16 @@ fn Archive.add_uploader(edit self, uploader: Uploader, hash: Hash, date: Date) {
 
   @uploads.get_or_insert(hash, UploadLog()).add(uploader, date)
   @today = date  // A log can't be ahead of its archive.
+}
+
+// The staff's removals have no sender.
+fn Archive.add_removal(edit self, sender: Uploader?, pack: Pack, hash: Hash?, name: Text?) {
+  if not @packs.has(pack) { fail Mistake.unknown_pack(pack) }
+  if hash is some(given) { _ = @common_length([given]) }
+
+  edit contents = @packs[pack]
+  uploader = if sender == contents.owner { none } else { sender }
+  contents.take_out(Filter { uploader, hash, name })
 }
 
 fn Archive.add_notice(edit self, notice: Notice) {
@@ -465,7 +496,7 @@ fn Archive.common_length(self, hashes: Hashes) -> Size {
 
 fn Archive.add_reply(edit self, event: Event, reply: Reply, notice: NoticeId, listed: Hashes?) {
   proved require @today <= event.date and match event.action {
-    :upload(_) | :notice(_) => false
+    :upload(_) | :notice(_) | :removal(_) | :staff_removal(_) => false
     :counter_notice(sent) =>
       reply is :counter_notice and notice == sent.notice and listed == sent.files
     :withdrawal(sent) => reply is :withdrawal and notice == sent.notice and listed == sent.files
@@ -625,6 +656,13 @@ internal spec fn Archive.counts(self, uploader: Uploader, id: NoticeId, hash: Ha
     and stage is not :withdrawn(_)
     and @uploads.get(hash) is some(log)
     and log.counts(uploader, id, stage)
+}
+
+pub spec fn Archive.owner(self, pack: Pack) -> Uploader? { (try @packs.get(pack)).owner }
+
+// Says whether someone has an upload of a file standing in a pack under a name.
+pub spec fn Archive.stands(self, uploader: Uploader, pack: Pack, hash: Hash, name: Text) -> Bool {
+  @packs.get(pack) is some(contents) and contents.stands(uploader, hash, name)
 }
 
 pub spec fn Archive.holds(self, pack: Pack, hash: Hash) -> Bool {

@@ -1,5 +1,6 @@
 import ./samples {
-  counter, day, dismissal, judgment, march, notice, replayed, suit, upload, withdrawal,
+  counter, day, dismissal, judgment, march, notice, removal, replayed, staff_removal, suit, upload,
+  withdrawal,
 }
 
 test "a notice hides the file in every pack that has it, and nothing else" {
@@ -124,4 +125,26 @@ test "only an uploader can counter, and only the claimant can withdraw" {
   expect archive.stage("N1", "aa") == Stage.noticed
   expect archive.stage("N1", "bb") == Stage.countered(march(13))
   expect archive.ignored.map(reply => reply.reason) == [Reason.not_an_uploader, :not_the_claimant]
+}
+
+test "a removal brings the pack back at once, and leaves the claim as it was" {
+  var archive = noticed_then([upload(1, "ann", "art", "cc"), removal(2, "ann", "art", "aa")])
+  expect archive.is_pack_hidden("art")
+  archive.record(staff_removal(2, "art", "bb"))
+  expect not archive.is_pack_hidden("art") and archive.claims == noticed_then([]).claims
+  archive.record(counter(2, "N1", "ann", "aa"))
+  expect archive.stage("N1", "aa") == Stage.countered(march(13))
+  archive.record(upload(3, "ann", "art", "aa", "renamed"))
+  expect archive.is_pack_hidden("art")
+}
+
+test "a removal from an unknown pack, or by a hash of another length, changes nothing" {
+  var archive = noticed_then([])
+  expect archive.record(
+    each(removal(2, "ann", "Art"), staff_removal(2, "Art"))
+  ) fails :unknown_pack(_)
+  expect archive.record(
+    each(removal(2, "ann", "art", "a"), staff_removal(2, "art", "aaa"))
+  ) fails :wrong_hash_length(_, 2)
+  expect archive == noticed_then([])
 }

@@ -2,11 +2,20 @@
 import ./names { Hash, Uploader }
 
 // One upload's time in a pack.
-pub data Stay { uploader: Uploader, hash: Hash, name: Text }
+pub data Stay { uploader: Uploader, hash: Hash, name: Text, stands: Bool = true }
+
+// Picks out the uploads that fit all of the parts that are given.
+pub data Filter { uploader: Uploader?, hash: Hash?, name: Text? }
+
+pub fn Filter.fits(self, uploader: Uploader, hash: Hash, name: Text) -> Bool {
+  (@uploader is none or @uploader == uploader)
+    and (@hash is none or @hash == hash)
+    and (@name is none or @name == name)
+}
 
 pub type Contents {
   pub readonly owner: Uploader,
-  internal readonly stays: List<Stay> = [],  // In the order of their lines.
+  internal readonly stays: List<Stay> = [],  // In the order of their lines, even if taken out.
 }
 
 pub fn Contents.new(owner: Uploader) -> Contents { Contents { owner } }
@@ -14,7 +23,9 @@ pub fn Contents.new(owner: Uploader) -> Contents { Contents { owner } }
 // Says whether someone has an upload of a file standing here under a name.
 pub spec fn Contents.stands(self, uploader: Uploader, hash: Hash, name: Text) -> Bool {
   opaque
-  @stays.any(stay => stay.uploader == uploader and stay.hash == hash and stay.name == name)
+  @stays.any(
+    stay => stay.stands and stay.uploader == uploader and stay.hash == hash and stay.name == name
+  )
 }
 
 pub spec fn Contents.holds_as(self, hash: Hash, name: Text) -> Bool {
@@ -36,16 +47,39 @@ internal fn Contents.add(edit self, uploader: Uploader, hash: Hash, name: Str) {
   @stays.push(Stay { uploader, hash, name })
 }
 
+internal fn Contents.take_out(edit self, filter: Filter) {
+  claim @owner == old @owner
+  claim every who: Uploader, hash: Hash, name: Text {
+    @stands(who, hash, name)
+      == ((old self).stands(who, hash, name) and not filter.fits(who, hash, name))
+  }
+
+  for edit stay in @stays {
+    if filter.fits(stay.uploader, stay.hash, stay.name) { stay.stands = false }
+  }
+}
+
 // Returns the files that the pack holds, in the order of their first uploads.
 pub fn Contents.files(self) -> List<Hash> {
   claim every hash: Hash { result.has(hash) == @holds(hash) }
 
-  Set.of(@stays.map(stay => stay.hash)).into_list()
+  @held_by_key(stay => stay.hash)
 }
 
 // The same, once for each name that it holds a file under.
 pub fn Contents.named_files(self) -> List<(Hash, Text)> {
   claim every hash: Hash, name: Text { result.has((hash, name)) == @holds_as(hash, name) }
 
-  Set.of(@stays.map(stay => (stay.hash, stay.name))).into_list()
+  @held_by_key(stay => (stay.hash, stay.name))
+}
+
+// Returns the keys of the standing uploads. One that was taken out still keeps its key's place.
+fn Contents.held_by_key<K: Key + Copy>(self, key: fn(Stay) -> K) -> List<K> {
+  var is_held = Map<K, Bool>()
+  for stay in @stays {
+    edit held = is_held.get_or_insert(key(stay), false)
+    if stay.stands { held = true }
+  }
+
+  is_held.filter_map((each, held) => if held { each } else { none })
 }

@@ -13,6 +13,8 @@ pub type Action =
   | suit(CourtFiling)
   | judgment(CourtFiling)
   | dismissal(CourtFiling)
+  | removal(Removal)
+  | staff_removal(StaffRemoval)
 
 pub Action is Json { tag = :member("type") }
 
@@ -32,14 +34,20 @@ pub data CounterNotice { notice: NoticeId, uploader: Uploader, files: Hashes }
 pub data Withdrawal { notice: NoticeId, claimant: Claimant, files: Hashes? = none }
 pub data CourtFiling { notice: NoticeId, files: Hashes? = none }
 
+// These two match a pack's uploads that fit all of the `hash` and `name` that are given.
+pub data Removal { uploader: Uploader, pack: Pack, hash: Hash? = none, name: Text? = none }
+pub data StaffRemoval { pack: Pack, hash: Hash? = none, name: Text? = none }
+
 // A null is more likely a slip than a way to say "all".
 Withdrawal is Json { null_is_none = false }
 CourtFiling is Json { null_is_none = false }
+Removal is Json { null_is_none = false }
+StaffRemoval is Json { null_is_none = false }
 
 // Says whether an event names the claim that one notice makes against one file.
 pub spec fn Action.is_about(self, id: NoticeId, hash: Hash) -> Bool {
   match self {
-    :upload(_) => false
+    :upload(_) | :removal(_) | :staff_removal(_) => false
     :notice(notice) => notice.id == id and notice.files.has(hash)
     :counter_notice(counter) => counter.notice == id and counter.files.has(hash)
     :withdrawal(withdrawal) => withdrawal.notice == id and covers(withdrawal.files, hash)
@@ -48,20 +56,24 @@ pub spec fn Action.is_about(self, id: NoticeId, hash: Hash) -> Bool {
   }
 }
 
-// Says whether an event brings a file into the history. A reply only refers to earlier ones.
+// Says whether an event brings a hash into the history. A reply only refers to earlier ones.
 pub spec fn Action.brings(self, hash: Hash) -> Bool {
   match self {
     :upload(upload) => upload.hash == hash
     :notice(notice) => notice.files.has(hash)
+    :removal(removal) => removal.hash == hash
+    :staff_removal(removal) => removal.hash == hash
     else => false
   }
 }
 
-// The length of the first hash that an event brings, or none for a reply.
+// The length of the first hash that an event brings, if it brings any.
 pub spec fn Action.hash_digits(self) -> Size? {
   match self {
     :upload(upload) => upload.hash.digits()
     :notice(notice) => notice.files[0].digits()
+    :removal(removal) => (try removal.hash).digits()
+    :staff_removal(removal) => (try removal.hash).digits()
     else => none
   }
 }
@@ -74,14 +86,60 @@ pub spec fn Action.has_hashes_of(self, digits: Size?) -> Bool {
   }
 }
 
-// The notice that a reply answers, or none for an upload or a notice.
+// The notice that a reply answers, or none for any other event.
 pub spec fn Action.replies_to(self) -> NoticeId? {
   match self {
-    :upload(_) | :notice(_) => none
+    :upload(_) | :notice(_) | :removal(_) | :staff_removal(_) => none
     :counter_notice(counter) => counter.notice
     :withdrawal(withdrawal) => withdrawal.notice
     :suit(filing) | :judgment(filing) | :dismissal(filing) => filing.notice
   }
+}
+
+// The sender of an upload to `pack`, or none for any other event.
+pub spec fn Action.adds_to(self, pack: Pack) -> Uploader? {
+  if self is :upload(upload) and upload.pack == pack { upload.uploader } else { none }
+}
+
+pub spec fn Action.is_upload_of(self, who: Uploader, pack: Pack, hash: Hash, name: Text) -> Bool {
+  @adds_to(pack) == who and self is :upload(upload) and upload.hash == hash and upload.name == name
+}
+
+// The pack that a removal names, or none for any other event.
+pub spec fn Action.removes_from(self) -> Pack? {
+  match self {
+    :removal(removal) => removal.pack
+    :staff_removal(removal) => removal.pack
+    else => none
+  }
+}
+
+// Says whether an event is a removal that matches a pack's uploads of a file under a name.
+pub spec fn Action.matches(self, pack: Pack, hash: Hash, name: Text) -> Bool {
+  match self {
+    :removal(sent) =>
+      sent.pack == pack and (sent.hash else hash) == hash and (sent.name else name) == name
+    :staff_removal(sent) =>
+      sent.pack == pack and (sent.hash else hash) == hash and (sent.name else name) == name
+    else => false
+  }
+}
+
+// Says whether an event takes out such an upload by `uploader`, if the pack belongs to `owner`.
+pub spec fn Action.takes_out(
+  self,
+  owner: Uploader?,
+  uploader: Uploader,
+  pack: Pack,
+  hash: Hash,
+  name: Text,
+) -> Bool {
+  @matches(pack, hash, name)
+    and if self is :removal(sent) {
+      sent.uploader == uploader or owner == sent.uploader
+    } else {
+      true
+    }
 }
 
 pub spec fn covers(files: Hashes?, hash: Hash) -> Bool {

@@ -5,7 +5,7 @@ import time { Date }
 import ./archive { Archive }
 import ./events { Action, Event }
 import ./plain_replay {
-  archive_after, can_follow, has_notices_of, hash_digits_in, is_report_on, report_at,
+  archive_after, can_follow, has_notices_of, has_owners_of, hash_digits_in, is_report_on, report_at,
 }
 import ./policy { Policy }
 import ./report { Report }
@@ -69,6 +69,7 @@ pub fn report_on(day: Date, take policy: Policy, history: [u8]) -> Report fails 
     invariant every at in 0..number { is_good_line(lines, at, old policy) }
     invariant identical(archive.policy, old policy)
     invariant has_notices_of(archive, done) and archive.hash_digits == hash_digits_in(done)
+    invariant has_owners_of(archive, done)
     invariant every event in done { event.date <= archive.today }
     invariant if done.last() is some(latest) {
       archive.today == latest.date

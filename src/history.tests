@@ -1,5 +1,6 @@
 import ./samples {
-  counter, dismissal, judgment, march, notice, replayed, suit, ten_days, upload, withdrawal,
+  counter, dismissal, judgment, march, notice, removal, replayed, staff_removal, suit, ten_days,
+  upload, withdrawal,
 }
 
 const uploaded =
@@ -23,6 +24,10 @@ test "each kind of event is read" {
   expect read_back(`"type":"suit","notice":"N1","files":["aa"]`) == suit(3, "N1", "aa")
   expect read_back(`"type":"judgment","notice":"N1"`) == judgment(3, "N1")
   expect read_back(`"type":"dismissal","notice":"N1"`) == dismissal(3, "N1")
+  expect read_back(`"type":"removal","uploader":"ann","pack":"art","hash":"AA"`)
+    == removal(3, "ann", "art", "aa")
+  expect read_back(`"type":"staff_removal","pack":"art","name":"x"`)
+    == staff_removal(3, "art", name: "x")
 }
 
 test "a notice that lists a file twice makes one claim" {
@@ -37,6 +42,15 @@ test "a slip in the files never withdraws the whole notice" {
   expect read_back(
     `"type":"withdrawal","notice":"N1","claimant":"Studio",` + files
   ) fails json.Error { .. }
+}
+
+test "a slip in a removal never empties the pack, or passes for the staff's" {
+  kind = each(`"type":"removal","uploader":"ann"`, `"type":"staff_removal"`)
+  slip = each(`"hash":null`, `"name":null`, `"hash":""`, `"files":["aa"]`, `"uploader":null`)
+  expect read_back(kind + `,"pack":"art",` + slip) fails json.Error { .. }
+  expect read_back(`"type":"removal","pack":"art"`) fails json.Error { .. }
+  expect read_back(`"type":"removal","uploader":null,"pack":"art"`) fails json.Error { .. }
+  expect read_back(`"type":"staff_removal","uploader":"ann","pack":"art"`) fails json.Error { .. }
 }
 
 test "a report covers its own day, and none after it" {
@@ -58,6 +72,10 @@ test "a mistake is reported with its line, even after the report's day" {
     == "line 2: 2026-03-01 is out of order, since the history has reached 2026-03-02"
   expect problem([noticed, `{"date":"2026-03-03","type":"suit","notice":"N1","files":["aa","bb"]}`])
     == "line 2: notice N1 doesn't name the file bb"
+  removed = `{"date":"2026-03-03","type":"staff_removal","pack":"art","hash":"a"}`
+  expect problem([noticed, removed]) == "line 2: there is no pack art"
+  expect problem([uploaded, removed])
+    == "line 2: the hash a has 1 digit, but the history's first hash has 2"
   last_minute =
     `{"date":"9999-12-31","type":"counter_notice","notice":"N1","uploader":"ann","files":["aa"]}`
   expect problem([uploaded, noticed, last_minute])

@@ -295,6 +295,10 @@ fn as_line(event: Event) -> Text {
     :suit(each) => "'type':'suit','notice':'{each.notice}'{listing(each.files)}"
     :judgment(each) => "'type':'judgment','notice':'{each.notice}'{listing(each.files)}"
     :dismissal(each) => "'type':'dismissal','notice':'{each.notice}'{listing(each.files)}"
+    :removal(each) => "'type':'removal','uploader':'{each.uploader}','pack':'{each.pack}'"
+      + narrowing(each.hash, each.name)
+    :staff_removal(each) =>
+      "'type':'staff_removal','pack':'{each.pack}'" + narrowing(each.hash, each.name)
   }
 
   "\{'date':'{event.date}',{members}}".replace("'", `"`)
@@ -303,6 +307,11 @@ fn as_line(event: Event) -> Text {
 fn listing(files: Hashes?) -> Text {
   listed = files else return ""
   ",'files':[" + listed.map(hash => "'{hash}'").join(",") + "]"
+}
+
+fn narrowing(hash: Hash?, name: Text?) -> Text {
+  (hash.map(given => ",'hash':'{given}'") else "")
+    + (name.map(given => ",'name':'{given}'") else "")
 }
 
 const line_ends: List<Text> = ["\n", "\r\n", "\n\n", "\n \t\r\n"]

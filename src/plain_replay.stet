@@ -2,7 +2,7 @@
 import time { Date }
 import ./archive { Archive }
 import ./events { Event, Hashes, Notice }
-import ./names { NoticeId }
+import ./names { NoticeId, Pack, Uploader }
 import ./policy { Policy }
 import ./report { Report }
 
@@ -39,6 +39,8 @@ pub spec fn can_follow(event: Event, earlier: [Event], policy: Policy) -> Bool {
     :withdrawal(withdrawal) => is_noticed(earlier, withdrawal.notice, withdrawal.files)
     :suit(filing) | :judgment(filing) | :dismissal(filing) =>
       is_noticed(earlier, filing.notice, filing.files)
+    :removal(removal) => owner_in(earlier, removal.pack) is not none
+    :staff_removal(removal) => owner_in(earlier, removal.pack) is not none
   }
 }
 
@@ -57,18 +59,29 @@ pub spec fn notice_in(events: [Event], id: NoticeId) -> Notice? {
   notice_in(events[..events.size - 1], id)
 }
 
+// The first of these events' uploaders to a pack.
+pub spec fn owner_in(events: [Event], pack: Pack) -> Uploader? {
+  last = events.last() else return none
+  owner_in(events[..events.size - 1], pack) else last.action.adds_to(pack)
+}
+
 // The length of the first hash that any of these events brings.
 pub spec fn hash_digits_in(events: [Event]) -> Size? {
   last = events.last() else return none
   hash_digits_in(events[..events.size - 1]) else last.action.hash_digits()
 }
 
-// Says whether an archive has what decides which event may follow `earlier`.
+// These two say whether an archive has what decides which event may follow `earlier`.
 pub spec fn has_notices_of(archive: Archive, earlier: [Event]) -> Bool {
   every id: NoticeId { archive.notices.get(id) == notice_in(earlier, id) }
 }
 
+pub spec fn has_owners_of(archive: Archive, earlier: [Event]) -> Bool {
+  every pack: Pack { archive.owner(pack) == owner_in(earlier, pack) }
+}
+
 pub proof fn valid_events_follow(archive: Archive, earlier: [Event], event: Event) {
+  require has_owners_of(archive, earlier)
   require has_notices_of(archive, earlier) and archive.hash_digits == hash_digits_in(earlier)
   require (archive.today <= event.date) == every each in earlier { each.date <= event.date }
 

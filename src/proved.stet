@@ -4,7 +4,7 @@ import time { Date }
 import ./archive { Archive }
 import ./events { Event }
 import ./names { Hash, NoticeId, Pack, Uploader }
-import ./plain_replay { archive_after }
+import ./plain_replay { archive_after, owner_in }
 import ./policy { Policy }
 import ./report { HiddenFile, HiddenPack, Report }
 import ./strikes
@@ -24,8 +24,8 @@ spec fn uploads_to(event: Event, pack: Pack) -> Bool {
 }
 
 // A claim that is unanswered or before a court, or whose wait runs past `day`, hides its file on
-// that day unless it's withdrawn, dismissed or countered for the first time. No pack is shown that
-// had the file, or is given it meanwhile.
+// that day unless it's withdrawn, dismissed or countered for the first time. No pack is shown while
+// an upload of the file stands in it, however often the file has left and come back.
 pub fn claim_holds(
   before: Archive,
   id: NoticeId,
@@ -40,7 +40,7 @@ pub fn claim_holds(
   claim if succeeds { result.hidden_files.any(file => file.hash == hash) }
   claim if succeeds {
     every pack in result.shown_packs {
-      not before.holds(pack, hash) and not gives(events, pack, hash)
+      every who: Uploader, name: Text { not stands_after(before, events, who, pack, hash, name) }
     }
   }
 
@@ -50,7 +50,12 @@ pub fn claim_holds(
       or archive.stage(id, hash) == before.stage(id, hash)
     invariant archive.is_open(id, hash, day)
     invariant every pack: Pack {
-      if before.holds(pack, hash) or gives(events[..at], pack, hash) { archive.holds(pack, hash) }
+      archive.owner(pack) == (before.owner(pack) else owner_in(events[..at], pack))
+    }
+
+    invariant every who: Uploader, pack: Pack, name: Text {
+      archive.stands(who, pack, hash, name)
+        == stands_after(before, events[..at], who, pack, hash, name)
     }
 
     archive.record(event)
@@ -60,10 +65,21 @@ pub fn claim_holds(
   Report.of(archive)
 }
 
-spec fn gives(events: [Event], pack: Pack, hash: Hash) -> Bool {
-  events.any(
-    event => event.action is :upload(upload) and upload.pack == pack and upload.hash == hash
-  )
+// Says whether an upload stood in `before` or is among the events, and no later one takes it out.
+spec fn stands_after(
+  before: Archive,
+  events: [Event],
+  who: Uploader,
+  pack: Pack,
+  hash: Hash,
+  name: Text,
+) -> Bool {
+  last = events.last() else return before.stands(who, pack, hash, name)
+  earlier = events[..events.size - 1]
+  owner = before.owner(pack) else owner_in(earlier, pack)
+  last.action.is_upload_of(who, pack, hash, name)
+    or (stands_after(before, earlier, who, pack, hash, name)
+      and not last.action.takes_out(owner, who, pack, hash, name))
 }
 
 // Whoever uploads a file before a notice names it, or while that claim is open, keeps the strike
@@ -212,8 +228,9 @@ pub fn pack_returns(before: Archive, listed: HiddenPack, events: [Event], day: D
   var archive = copy before
   for event in events {
     invariant archive.today >= before.today
+    invariant archive.owner(listed.pack) == before.owner(listed.pack)
     invariant every hash: Hash {
-      archive.holds(listed.pack, hash) == before.holds(listed.pack, hash)
+      if archive.holds(listed.pack, hash) { before.holds(listed.pack, hash) }
     }
 
     invariant every hash: Hash {

@@ -228,7 +228,8 @@ fn open_claims(archive: Archive, hash: Hash) -> List<OpenClaim> {
 fn holds_any(archive: Archive, pack: Pack, files: Map<Hash, Visibility>) -> Bool {
   claim if visibility.are_hidden_files(archive, files) { result == archive.is_pack_hidden(pack) }
 
-  archive.packs.get(pack) is some(contents) and contents.stays.any(stay => files.has(stay.hash))
+  archive.packs.get(pack) is some(contents)
+    and contents.stays.any(stay => stay.stands and files.has(stay.hash))
 }
 
 fn shown_packs(archive: Archive, files: Map<Hash, Visibility>) -> List<Pack> {

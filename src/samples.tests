@@ -1,7 +1,9 @@
 // Short ways for tests to write their values.
 import time { Date }
 import ./archive { Archive }
-import ./events { CounterNotice, CourtFiling, Event, Hashes, Notice, Upload, Withdrawal }
+import ./events {
+  CounterNotice, CourtFiling, Event, Hashes, Notice, Removal, StaffRemoval, Upload, Withdrawal,
+}
 import ./names { Claimant, Hash, NoticeId, Pack, Uploader }
 import ./policy { Policy }
 
@@ -59,4 +61,18 @@ pub fn judgment(on: Int, id: NoticeId, files: Str = "") -> Event {
 
 pub fn dismissal(on: Int, id: NoticeId, files: Str = "") -> Event {
   Event { date: march(on), action: :dismissal(CourtFiling { notice: id, files: listed(files) }) }
+}
+
+pub fn removal(
+  on: Int,
+  uploader: Uploader,
+  pack: Pack,
+  hash: Hash? = none,
+  name: Text? = none,
+) -> Event {
+  Event { date: march(on), action: :removal(Removal { uploader, pack, hash, name }) }
+}
+
+pub fn staff_removal(on: Int, pack: Pack, hash: Hash? = none, name: Text? = none) -> Event {
+  Event { date: march(on), action: :staff_removal(StaffRemoval { pack, hash, name }) }
 }
