@@ -700,3 +700,10 @@ pub fn Archive.is_pack_hidden(self, pack: Pack) -> Bool {
   contents = @packs.get(pack) else return false
   contents.files().any(hash => @is_file_hidden(hash))
 }
+
+// Says whether a pack has had uploads, and all of them have been taken out.
+pub fn Archive.is_pack_empty(self, pack: Pack) -> Bool {
+  claim result == (@packs.has(pack) and every hash: Hash { not @holds(pack, hash) })
+
+  @packs.get(pack) is some(contents) and contents.is_empty()
+}

@@ -59,6 +59,12 @@ internal fn Contents.take_out(edit self, filter: Filter) {
   }
 }
 
+pub fn Contents.is_empty(self) -> Bool {
+  claim result == every hash: Hash { not @holds(hash) }
+
+  not @stays.any(stay => stay.stands)
+}
+
 // Returns the files that the pack holds, in the order of their first uploads.
 pub fn Contents.files(self) -> List<Hash> {
   claim every hash: Hash { result.has(hash) == @holds(hash) }

@@ -77,6 +77,13 @@ fn upload_line(day: Str, who: Str, pack: Str, hash: Str = "aa", name: Str = "tit
   line(day, "upload", members.replace("'", `"`))
 }
 
+// A part that's "" is left out, and the staff have no name.
+fn removal_line(day: Str, who: Str, pack: Str, hash: Str = "", name: Str = "") -> Text {
+  parts = [("uploader", who), ("pack", pack), ("hash", hash), ("name", name)]
+  members = parts.filter(part => part.1 != "").map(((key, value)) => "\"{key}\":\"{value}\"")
+  line(day, if who == "" { "staff_removal" } else { "removal" }, members.join(","))
+}
+
 // Under this policy, a counter notice on March 4 ends its claim on March 19.
 fn expect_report(
   lines: [Text],
@@ -346,4 +353,106 @@ test "a name's stray spaces are shown" with scenarios {
       2026-03-05 withdrawal on "N1 " for aa: the sender isn't the notice's claimant
     """
   expect_report(lines, "--on 2026-03-05", expected)
+}
+
+test "a pack comes back at once when its claimed picture is replaced" with scenarios {
+  lines = [
+    upload_line("03-02", "ann", "art"),
+    upload_line("03-02", "ann", "art", "bb", "map.png"),
+    upload_line("03-02", "bob", "mix", "aa", "splash.png"),
+    line("03-03", "notice", `"id":"N1","claimant":"Moth","files":["aa"]`),
+    removal_line("03-04", "ann", "art", name: "title.png"),
+    upload_line("03-04", "ann", "art", "cc"),
+  ]
+  expected = """
+    As of 2026-03-04
+
+    Hidden files:
+      aa: no return date
+        notice N1 from Moth: unanswered
+        in mix as splash.png
+
+    Hidden packs:
+      mix: no return date (holds aa)
+
+    Packs that may be shown:
+      art
+
+    Uploaders:
+      ann: warned, 1 strike (N1)
+      bob: warned, 1 strike (N1)
+
+    Replies with no effect: none
+    """
+  expect_report(lines, "--on 2026-03-04", expected)
+}
+
+test "only what a pack still holds sets its return day, and a file that left can be countered"
+    with scenarios {
+  lines = [
+    upload_line("03-02", "ann", "art"),
+    upload_line("03-02", "ann", "art", "aa", "old.png"),
+    upload_line("03-02", "ann", "art", "bb", "theme.ogg"),
+    line("03-03", "notice", `"id":"N1","claimant":"Moth","files":["aa","bb"]`),
+    line("03-04", "counter_notice", `"notice":"N1","uploader":"ann","files":["aa"]`),
+    removal_line("03-05", "ann", "art", "aa", "title.png"),
+    removal_line("03-05", "", "art", "bb"),
+    line("03-09", "counter_notice", `"notice":"N1","uploader":"ann","files":["bb"]`),
+  ]
+  expected = """
+    As of 2026-03-10
+
+    Hidden files:
+      aa: returns on 2026-03-19
+        notice N1 from Moth: countered, to end on 2026-03-19
+        in art as old.png
+      bb: returns on 2026-03-24
+        notice N1 from Moth: countered, to end on 2026-03-24
+
+    Hidden packs:
+      art: returns on 2026-03-19 (holds aa)
+
+    Packs that may be shown: none
+
+    Uploaders:
+      ann: warned, 1 strike (N1)
+
+    Replies with no effect: none
+    """
+  expect_report(lines, "--on 2026-03-10", expected)
+}
+
+test "a removal after the report's day leaves the JSON report as it was" with scenarios {
+  lines = [
+    upload_line("03-02", "ann", "art"),
+    upload_line("03-02", "ann", "art", "bb", "map.png"),
+    line("03-03", "notice", `"id":"N1","claimant":"Moth","files":["aa"]`),
+    removal_line("03-05", "ann", "art", "aa"),
+  ]
+  expected = `{"date":"2026-03-04","hidden_files":[{"hash":"aa","claims":[{"notice":"N1",`
+    + `"claimant":"Moth","stage":"noticed"}],"copies":[{"pack":"art",`
+    + `"name":"title.png"}]}],"hidden_packs":[{"pack":"art","hidden_files":["aa"]}],`
+    + `"shown_packs":[],"uploaders":[{"uploader":"ann","status":"warned",`
+    + `"strikes":["N1"]}],"ignored_replies":[]}`
+  expect_report(lines, "--on 2026-03-04 --json", expected)
+}
+
+test "a removal from an unknown pack is a mistake, even after the report's day" with scenarios {
+  lines = [upload_line("03-02", "ann", "art"), removal_line("03-05", "ann", "Art", "aa")]
+  with_example(() => {
+    expect run_command("policy --on 2026-03-04", input: lines.join(""))
+      == refusal(1, "history: line 2: there is no pack Art")
+  })
+}
+
+test "a null hash in a removal is a mistake" with scenarios {
+  lines = [
+    upload_line("03-02", "ann", "art"),
+    upload_line("03-02", "ann", "art", "bb", "map.png"),
+    line("03-03", "removal", `"uploader":"ann","pack":"art","hash":null`),
+  ]
+  with_example(() => {
+    expect run_command("policy --on 2026-03-04", input: lines.join(""))
+      == refusal(1, `history: line 3: "hash": is null`)
+  })
 }

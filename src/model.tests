@@ -8,7 +8,9 @@ import ./history
 import ./names { Claimant, Hash, NoticeId, Pack, Uploader }
 import ./policy { Policy }
 import ./report { FileCopy, OpenClaim, Report }
-import ./samples { counter, dismissal, judgment, march, notice, suit, upload, withdrawal }
+import ./samples {
+  counter, dismissal, judgment, march, notice, removal, staff_removal, suit, upload, withdrawal,
+}
 import ./stages { Reply, Stage }
 
 type State = unanswered | waiting | restored | sued | lost | won | withdrawn
@@ -23,7 +25,7 @@ type ModelClaim {
   ended: Int = 0,  // The day on which it was restored, won or withdrawn.
 }
 
-type ModelUpload { uploader: Uploader, pack: Pack, hash: Hash, name: Text }
+type ModelUpload { uploader: Uploader, pack: Pack, hash: Hash, name: Text, stands: Bool = true }
 
 // Days are numbered from Sunday, March 1.
 type Model {
@@ -82,7 +84,7 @@ fn Model.is_file_hidden(self, hash: Hash) -> Bool {
 }
 
 fn Model.is_pack_hidden(self, pack: Pack) -> Bool {
-  @uploads.any(each => each.pack == pack and @is_file_hidden(each.hash))
+  @uploads.any(each => each.stands and each.pack == pack and @is_file_hidden(each.hash))
 }
 
 // Finds a return day by waiting for it.
@@ -117,6 +119,23 @@ fn add_upload(edit rng: random.Rng, edit model: Model) -> Event {
   }
 
   upload(model.day, uploader, pack, hash, name)
+}
+
+fn add_removal(edit rng: random.Rng, edit model: Model) -> Event {
+  pack = pick(edit rng, model.uploads).pack
+  owner = model.uploads.filter(each => each.pack == pack)[0].uploader
+  sender = if rng.below(4) == 0 { none } else { some(pick(edit rng, people)) }
+  hash = if rng.below(2) == 0 { none } else { some(pick(edit rng, hashes)) }
+  name = if rng.below(2) == 0 { none } else { some(pick(edit rng, file_names)) }
+  for edit each in model.uploads {
+    if not each.stands or each.pack != pack { continue }
+    if hash is some(given) and given != each.hash { continue }
+    if name is some(given) and given != each.name { continue }
+    if sender is none or sender == owner or sender == each.uploader { each.stands = false }
+  }
+
+  uploader = sender else return staff_removal(model.day, pack, hash, name)
+  removal(model.day, uploader, pack, hash, name)
 }
 
 fn spelled(files: [Hash]) -> Text { files.map(hash => Text(hash)).join(" ") }
@@ -195,38 +214,44 @@ fn Model.open_claims(self, hash: Hash) -> List<OpenClaim> {
   open
 }
 
-// For lists whose order nothing promises.
-fn has_each_once<T: Key + Copy>(listed: [T], expected: [T]) -> Bool {
-  Set.of(listed) == Set.of(expected) and Set.of(listed).size == listed.size
+// These two give what a pack holds, in the order of the first uploads.
+fn Model.files(self, pack: Pack) -> List<Hash> {
+  uploads = @uploads.filter(each => each.pack == pack)
+  ever = Set.of(uploads.map(each => each.hash)).keys()
+  ever.filter(hash => uploads.any(each => each.stands and each.hash == hash))
+}
+
+fn Model.copies(self, pack: Pack, hash: Hash) -> List<FileCopy> {
+  uploads = @uploads.filter(each => each.pack == pack and each.hash == hash)
+  ever = Set.of(uploads.map(each => each.name)).keys()
+  held = ever.filter(name => uploads.any(each => each.stands and each.name == name))
+  held.map(name => FileCopy { pack, name })
 }
 
 fn expect_same(report: Report, model: Model) {
   expect report.date == march(model.day)
   expect report.ignored_replies == model.ignored
 
+  known = Set.of(model.uploads.map(each => each.pack)).keys()
   claimed = Set.of(model.claims.map(each => each.hash)).keys()
   expect report.hidden_files.map(file => file.hash)
     == claimed.filter(hash => model.is_file_hidden(hash))
   for file in report.hidden_files {
     expect file.return_day == model.first_day_without(future => future.is_file_hidden(file.hash))
     expect file.claims == model.open_claims(file.hash)
-    copies = model.uploads.filter(each => each.hash == file.hash)
-    expect has_each_once(file.copies, copies.map(each => FileCopy {
-      pack: each.pack,
-      name: each.name,
-    }))
+    expect file.copies == known.flat_map(pack => model.copies(pack, file.hash))
   }
 
-  known = Set.of(model.uploads.map(each => each.pack)).keys()
-  expect report.shown_packs == known.filter(pack => not model.is_pack_hidden(pack))
+  expect report.empty_packs == known.filter(pack => model.files(pack).is_empty())
+  expect report.shown_packs
+    == known.filter(pack => not model.is_pack_hidden(pack) and not model.files(pack).is_empty())
   expect report.hidden_packs.map(each => each.pack)
     == known.filter(pack => model.is_pack_hidden(pack))
   for hidden in report.hidden_packs {
     expect hidden.return_day
       == model.first_day_without(future => future.is_pack_hidden(hidden.pack))
-    causes =
-      model.uploads.filter(each => each.pack == hidden.pack and model.is_file_hidden(each.hash))
-    expect has_each_once(hidden.hidden_files, causes.map(each => each.hash))
+    expect hidden.hidden_files
+      == model.files(hidden.pack).filter(hash => model.is_file_hidden(hash))
   }
 
   active = people.filter(person => model.uploads.any(each => each.uploader == person))
@@ -261,10 +286,11 @@ fn Rules.policy(self) -> Policy {
 
 // Makes something happen in the model and returns it, or else lets a day pass.
 fn step(edit rng: random.Rng, edit model: Model) -> Event? {
-  match rng.below(12) {
+  match rng.below(15) {
     0 => return add_notice(edit rng, edit model)
-    1 | 2 => return add_upload(edit rng, edit model)
+    1 | 2 | 12 => return add_upload(edit rng, edit model)
     3..=7 if not model.claims.is_empty() => return add_reply(edit rng, edit model)
+    13 | 14 if not model.uploads.is_empty() => return add_removal(edit rng, edit model)
     else => model.next_day()
   }
 

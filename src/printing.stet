@@ -12,6 +12,7 @@ pub fn as_text(report: Report) -> Text {
   lines.append(
     section("Packs that may be shown", report.shown_packs.map(pack => marked(Str(pack))))
   )
+  lines.append(optional_section("Empty packs", report.empty_packs.map(pack => marked(Str(pack)))))
   lines.append(section("Uploaders", report.uploaders.map(standing => standing_line(standing))))
   lines.append(
     section("Replies with no effect", report.ignored_replies.map(reply => ignored_line(reply)))
@@ -25,6 +26,10 @@ fn section(title: Str, entries: [Text]) -> List<Text> {
   var lines: List<Text> = ["", if entries.is_empty() { "{title}: none" } else { "{title}:" }]
   for entry in entries { lines.push("  {entry}") }
   lines
+}
+
+fn optional_section(title: Str, entries: [Text]) -> List<Text> {
+  if entries.is_empty() { [] } else { section(title, entries) }
 }
 
 fn file_lines(file: HiddenFile) -> List<Text> {

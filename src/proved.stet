@@ -23,6 +23,10 @@ spec fn uploads_to(event: Event, pack: Pack) -> Bool {
   event.action is :upload(upload) and upload.pack == pack
 }
 
+spec fn removes_from(events: [Event], pack: Pack) -> Bool {
+  events.any(event => event.action.removes_from() == pack)
+}
+
 // A claim that is unanswered or before a court, or whose wait runs past `day`, hides its file on
 // that day unless it's withdrawn, dismissed or countered for the first time. No pack is shown while
 // an upload of the file stands in it, however often the file has left and come back.
@@ -214,7 +218,8 @@ pub fn file_returns(before: Archive, listed: HiddenFile, events: [Event], day: D
   Report.of(archive)
 }
 
-// So is a pack, unless it also gets an upload, which could be of a file that's under a claim.
+// So is a pack, unless it also gets an upload, which could be of a file that's under a claim. If
+// a removal has emptied it, it's listed as empty.
 pub fn pack_returns(before: Archive, listed: HiddenPack, events: [Event], day: Date) -> Report {
   proved require listed.return_day is some(promised) and promised <= day
   proved require every event in events {
@@ -223,11 +228,16 @@ pub fn pack_returns(before: Archive, listed: HiddenPack, events: [Event], day: D
 
   claim if succeeds and Report.of(before) returns earlier and earlier.hidden_packs.has(listed) {
     result.shown_packs.has(listed.pack)
+      or (result.empty_packs.has(listed.pack) and removes_from(events, listed.pack))
   }
 
   var archive = copy before
-  for event in events {
+  for at, event in events {
     invariant archive.today >= before.today
+    invariant removes_from(events[..at], listed.pack) or every hash: Hash {
+      archive.holds(listed.pack, hash) == before.holds(listed.pack, hash)
+    }
+
     invariant archive.owner(listed.pack) == before.owner(listed.pack)
     invariant every hash: Hash {
       if archive.holds(listed.pack, hash) { before.holds(listed.pack, hash) }

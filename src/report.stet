@@ -14,11 +14,13 @@ pub data Report {
   hidden_files: List<HiddenFile>,
   hidden_packs: List<HiddenPack>,
   shown_packs: List<Pack>,
+  empty_packs: List<Pack> = [],
   uploaders: List<Standing>,
   ignored_replies: List<IgnoredReply>,
 }
 
-pub Report is Json
+// A list that has a default is left out when it's empty.
+pub Report is Json { omits_defaults = true }
 
 // There's no return day while any claim is waiting for a reply or is before a court.
 pub data HiddenFile {
@@ -54,10 +56,9 @@ pub fn Report.of(archive: Archive) -> Report {
     }
   }
 
-  // Every other pack is offered.
-  claim every pack: Pack {
-    result.shown_packs.has(pack) == (archive.packs.has(pack) and not archive.is_pack_hidden(pack))
-  }
+  // Every other pack is offered, unless it's empty.
+  claim every pack: Pack { result.shown_packs.has(pack) == is_offered(archive, pack) }
+  claim every pack: Pack { result.empty_packs.has(pack) == archive.is_pack_empty(pack) }
 
   // If nothing more happens, each file and pack stays hidden until its return day, and no longer.
   claim every file in result.hidden_files { is_file_forecast(archive, file.hash, file.return_day) }
@@ -87,9 +88,14 @@ pub fn Report.of(archive: Archive) -> Report {
     hidden_files: hidden_files(archive),
     hidden_packs: hidden_packs(archive, files),
     shown_packs: shown_packs(archive, files),
+    empty_packs: archive.packs.keys().filter(pack => archive.is_pack_empty(pack)),
     uploaders: standings(archive),
     ignored_replies: archive.ignored,
   }
+}
+
+spec fn is_offered(archive: Archive, pack: Pack) -> Bool {
+  archive.packs.has(pack) and not archive.is_pack_hidden(pack) and not archive.is_pack_empty(pack)
 }
 
 spec fn is_file_forecast(archive: Archive, hash: Hash, return_day: Date?) -> Bool {
@@ -235,11 +241,10 @@ fn holds_any(archive: Archive, pack: Pack, files: Map<Hash, Visibility>) -> Bool
 fn shown_packs(archive: Archive, files: Map<Hash, Visibility>) -> List<Pack> {
   proved require visibility.are_hidden_files(archive, files)
 
-  claim every pack: Pack {
-    result.has(pack) == (archive.packs.has(pack) and not archive.is_pack_hidden(pack))
-  }
+  claim every pack: Pack { result.has(pack) == is_offered(archive, pack) }
 
-  archive.packs.keys().filter(pack => not holds_any(archive, pack, files))
+  archive.packs.keys()
+    .filter(pack => not holds_any(archive, pack, files) and not archive.is_pack_empty(pack))
 }
 
 fn hidden_packs(archive: Archive, files: Map<Hash, Visibility>) -> List<HiddenPack> {
