@@ -18,6 +18,7 @@ pub type Archive {
   pub readonly uploaders: Map<Hash, Map<Uploader, Date>> = Map(),
   internal readonly uploads: Map<Hash, UploadLog> = Map(),
   pub readonly ignored: List<IgnoredReply> = [],
+  pub readonly ignored_removals: List<IgnoredRemoval> = [],
   pub readonly hash_digits: Size? = none,  // The length of the history's first hash.
 }
   // There is one claim for each file of each notice. None is lost, and none comes from nowhere.
@@ -58,6 +59,18 @@ pub data IgnoredReply { date: Date, reply: Reply, notice: NoticeId, hash: Hash, 
 
 pub type Reason = not_an_uploader | not_the_claimant | wrong_stage(Stage)
 
+// A removal that took nothing out. The staff's has no uploader.
+pub data IgnoredRemoval {
+  date: Date,
+  uploader: Uploader?,
+  pack: Pack,
+  hash: Hash?,
+  name: Text?,
+  reason: RemovalReason,
+}
+
+pub type RemovalReason = nothing_matches | not_theirs
+
 // Something that can't be true of a real history.
 pub type Mistake =
   | out_of_order(date: Date, today: Date)
@@ -88,7 +101,7 @@ pub fn Archive.new(take policy: Policy) -> Archive {
   claim identical(result.policy, old policy)
   claim result.notices.is_empty() and result.claims.is_empty() and result.ignored.is_empty()
   claim result.packs.is_empty() and result.uploaders.is_empty() and result.hash_digits is none
-  claim result.uploads.is_empty()
+  claim result.uploads.is_empty() and result.ignored_removals.is_empty()
 
   // No history starts too early for it.
   claim every day: Date { result.today <= day }
@@ -254,8 +267,8 @@ pub fn Archive.record(edit self, event: Event) fails Mistake {
     :suit(filing) => @add_reply(event, :suit, filing.notice, filing.files)
     :judgment(filing) => @add_reply(event, :judgment, filing.notice, filing.files)
     :dismissal(filing) => @add_reply(event, :dismissal, filing.notice, filing.files)
-    :removal(sent) => @add_removal(sent.uploader, sent.pack, sent.hash, sent.name)
-    :staff_removal(sent) => @add_removal(none, sent.pack, sent.hash, sent.name)
+    :removal(sent) => @add_removal(event.date, sent.uploader, sent.pack, sent.hash, sent.name)
+    :staff_removal(sent) => @add_removal(event.date, none, sent.pack, sent.hash, sent.name)
   }
 
   prove if event.action is not :notice(_) | :suit(_) | :judgment(_) {
@@ -421,13 +434,24 @@ fn Archive.add_uploader(edit self, uploader: Uploader, hash: Hash, date: Date) {
 }
 
 // The staff's removals have no sender.
-fn Archive.add_removal(edit self, sender: Uploader?, pack: Pack, hash: Hash?, name: Text?) {
+fn Archive.add_removal(
+  edit self,
+  date: Date,
+  sender: Uploader?,
+  pack: Pack,
+  hash: Hash?,
+  name: Text?,
+) {
   if not @packs.has(pack) { fail Mistake.unknown_pack(pack) }
   if hash is some(given) { _ = @common_length([given]) }
 
   edit contents = @packs[pack]
-  uploader = if sender == contents.owner { none } else { sender }
-  contents.take_out(Filter { uploader, hash, name })
+  matching = Filter { uploader: none, hash, name }
+  allowed = Filter { uploader: if sender == contents.owner { none } else { sender }, hash, name }
+  if contents.finds(allowed) { return contents.take_out(allowed) }
+
+  reason: RemovalReason = if contents.finds(matching) { :not_theirs } else { :nothing_matches }
+  @ignored_removals.push(IgnoredRemoval { date, uploader: sender, pack, hash, name, reason })
 }
 
 fn Archive.add_notice(edit self, notice: Notice) {

@@ -2,12 +2,12 @@
 import ./names { Hash, Uploader }
 
 // One upload's time in a pack.
-pub data Stay { uploader: Uploader, hash: Hash, name: Text, stands: Bool = true }
+internal data Stay { uploader: Uploader, hash: Hash, name: Text, stands: Bool = true }
 
 // Picks out the uploads that fit all of the parts that are given.
-pub data Filter { uploader: Uploader?, hash: Hash?, name: Text? }
+internal data Filter { uploader: Uploader?, hash: Hash?, name: Text? }
 
-pub fn Filter.fits(self, uploader: Uploader, hash: Hash, name: Text) -> Bool {
+internal fn Filter.fits(self, uploader: Uploader, hash: Hash, name: Text) -> Bool {
   (@uploader is none or @uploader == uploader)
     and (@hash is none or @hash == hash)
     and (@name is none or @name == name)
@@ -36,6 +36,12 @@ pub spec fn Contents.holds(self, hash: Hash) -> Bool {
   any uploader: Uploader, name: Text { @stands(uploader, hash, name) }
 }
 
+internal spec fn Contents.has_match(self, filter: Filter) -> Bool {
+  any who: Uploader, hash: Hash, name: Text {
+    @stands(who, hash, name) and filter.fits(who, hash, name)
+  }
+}
+
 internal fn Contents.add(edit self, uploader: Uploader, hash: Hash, name: Str) {
   claim @owner == old @owner
   claim every who: Uploader, file: Hash, called: Text {
@@ -45,6 +51,13 @@ internal fn Contents.add(edit self, uploader: Uploader, hash: Hash, name: Str) {
   }
 
   @stays.push(Stay { uploader, hash, name })
+}
+
+// Says whether a standing upload fits.
+internal fn Contents.finds(self, filter: Filter) -> Bool {
+  claim result == @has_match(filter)
+
+  @stays.any(stay => stay.stands and filter.fits(stay.uploader, stay.hash, stay.name))
 }
 
 internal fn Contents.take_out(edit self, filter: Filter) {

@@ -456,3 +456,47 @@ test "a null hash in a removal is a mistake" with scenarios {
       == refusal(1, `history: line 3: "hash": is null`)
   })
 }
+
+test "only the owner takes out another person's upload, and removals with no effect are listed"
+    with scenarios {
+  lines = [
+    upload_line("03-02", "ann", "art"),
+    upload_line("03-02", "bob", "art"),
+    upload_line("03-02", "cat", "fixes", "bb", "wide.ips"),
+    line("03-03", "notice", `"id":"N1","claimant":"Moth","files":["aa"]`),
+    upload_line("03-04", "eve", "fixes", "aa", "x.png"),
+    removal_line("03-05", "cat", "fixes", "AA"),
+    removal_line("03-05", "bob", "art", "aa"),
+    removal_line("03-06", "bob", "art", "aa", "title.png"),
+    removal_line("03-06", "cat ", "fixes"),
+    removal_line("03-06", "", "fixes", "aa"),
+  ]
+  expected = """
+    As of 2026-03-06
+
+    Hidden files:
+      aa: no return date
+        notice N1 from Moth: unanswered
+        in art as title.png
+
+    Hidden packs:
+      art: no return date (holds aa)
+
+    Packs that may be shown:
+      fixes
+
+    Uploaders:
+      ann: warned, 1 strike (N1)
+      bob: warned, 1 strike (N1)
+      cat: clear
+      eve: warned, 1 strike (N1)
+
+    Replies with no effect: none
+
+    Removals with no effect:
+      2026-03-06 removal by bob from art of aa as title.png: only other people's uploads match
+      2026-03-06 removal by "cat " from fixes: only other people's uploads match
+      2026-03-06 removal from fixes of aa: nothing in the pack matches
+    """
+  expect_report(lines, "--on 2026-03-06", expected)
+}

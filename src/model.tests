@@ -2,7 +2,7 @@
 // lives through each day, counts waits down, and hands out and takes back strikes as it goes.
 import random
 import time { Date }
-import ./archive { Archive, IgnoredReply, Reason }
+import ./archive { Archive, IgnoredRemoval, IgnoredReply, Reason }
 import ./events { Event, Hashes }
 import ./history
 import ./names { Claimant, Hash, NoticeId, Pack, Uploader }
@@ -34,6 +34,7 @@ type Model {
   uploads: List<ModelUpload> = [],
   claims: List<ModelClaim> = [],
   ignored: List<IgnoredReply> = [],
+  ignored_removals: List<IgnoredRemoval> = [],
 }
 
 const holiday = 11
@@ -127,11 +128,27 @@ fn add_removal(edit rng: random.Rng, edit model: Model) -> Event {
   sender = if rng.below(4) == 0 { none } else { some(pick(edit rng, people)) }
   hash = if rng.below(2) == 0 { none } else { some(pick(edit rng, hashes)) }
   name = if rng.below(2) == 0 { none } else { some(pick(edit rng, file_names)) }
+  var matched = 0, taken = 0
   for edit each in model.uploads {
     if not each.stands or each.pack != pack { continue }
     if hash is some(given) and given != each.hash { continue }
     if name is some(given) and given != each.name { continue }
-    if sender is none or sender == owner or sender == each.uploader { each.stands = false }
+    matched += 1
+    if sender is none or sender == owner or sender == each.uploader {
+      each.stands = false
+      taken += 1
+    }
+  }
+
+  if taken == 0 {
+    model.ignored_removals.push(IgnoredRemoval {
+      date: march(model.day),
+      uploader: sender,
+      pack,
+      hash,
+      name,
+      reason: if matched == 0 { :nothing_matches } else { :not_theirs },
+    })
   }
 
   uploader = sender else return staff_removal(model.day, pack, hash, name)
@@ -231,6 +248,7 @@ fn Model.copies(self, pack: Pack, hash: Hash) -> List<FileCopy> {
 fn expect_same(report: Report, model: Model) {
   expect report.date == march(model.day)
   expect report.ignored_replies == model.ignored
+  expect report.ignored_removals == model.ignored_removals
 
   known = Set.of(model.uploads.map(each => each.pack)).keys()
   claimed = Set.of(model.claims.map(each => each.hash)).keys()

@@ -1,7 +1,7 @@
 // Writes a report for people to read.
 import printf
 import time { Date }
-import ./archive { IgnoredReply, Reason }
+import ./archive { IgnoredRemoval, IgnoredReply, Reason }
 import ./report { HiddenFile, HiddenPack, Report, Standing }
 import ./stages { Stage }
 
@@ -16,6 +16,12 @@ pub fn as_text(report: Report) -> Text {
   lines.append(section("Uploaders", report.uploaders.map(standing => standing_line(standing))))
   lines.append(
     section("Replies with no effect", report.ignored_replies.map(reply => ignored_line(reply)))
+  )
+  lines.append(
+    optional_section(
+      "Removals with no effect",
+      report.ignored_removals.map(each => removal_line(each)),
+    )
   )
 
   // Uploaders choose their own names, and a line break in one could forge a line of the report.
@@ -63,6 +69,20 @@ fn ignored_line(ignored: IgnoredReply) -> Text {
   reply = ignored.reply.name.replace("_", " ")
   notice = marked(Str(ignored.notice))
   "{ignored.date} {reply} on {notice} for {ignored.hash}: {explain(ignored.reason)}"
+}
+
+fn removal_line(ignored: IgnoredRemoval) -> Text {
+  var line = "{ignored.date} removal"
+  if ignored.uploader is some(uploader) { line.add(" by {marked(Str(uploader))}") }
+  line.add(" from {marked(Str(ignored.pack))}")
+  if ignored.hash is some(hash) { line.add(" of {hash}") }
+  if ignored.name is some(name) { line.add(" as {marked(name)}") }
+  reason = match ignored.reason {
+    :nothing_matches => "nothing in the pack matches"
+    :not_theirs => "only other people's uploads match"
+  }
+
+  "{line}: {reason}"
 }
 
 // A space at either end of a name can't be seen, so the name would pass for another one.

@@ -1,5 +1,7 @@
 import ./names { Claimant, NoticeId, Pack, Uploader }
-import ./samples { counter, dismissal, judgment, notice, replayed, suit, upload, withdrawal }
+import ./samples {
+  counter, dismissal, judgment, notice, removal, replayed, suit, upload, withdrawal,
+}
 
 test "a report as text" {
   archive = replayed([
@@ -60,17 +62,20 @@ test "a name can't forge a line" {
   expect text.contains("Hidden files: none\n")
 }
 
-const roles: List<Text> = ["UPLOADER", "HIDDEN", "SHOWN", "FILE", "NOTICE", "CLAIMANT"]
+const roles: List<Text> = ["UPLOADER", "HIDDEN", "SHOWN", "EMPTY", "FILE", "NOTICE", "CLAIMANT"]
 
 // A report with a line of every kind. Each name is its role, except that `role` gets `name`.
 fn text_with(role: Str, name: Str) -> Text {
-  [uploader, hidden, shown, file, id, claimant] =
-    roles.map(each => if each == role { Text(name) } else { each }) else panic("there are six")
+  [uploader, hidden, shown, empty, file, id, claimant] =
+    roles.map(each => if each == role { Text(name) } else { each }) else panic("there are seven")
   as_text(Report.of(replayed([
     upload(1, Uploader(uploader), Pack(hidden), "aa", file),
     upload(1, Uploader(uploader), Pack(shown), "bb"),
     notice(2, NoticeId(id), "aa", Claimant(claimant)),
     dismissal(3, NoticeId(id)),
+    upload(3, Uploader(uploader), Pack(empty), "bb"),
+    removal(3, Uploader(uploader), Pack(empty)),
+    removal(3, Uploader(uploader), Pack(empty), "aa", file),
   ])))
 }
 
@@ -86,6 +91,7 @@ test "a name is quoted wherever it's printed, just if it begins or ends with a s
 
 test "a file's name may be empty or all spaces, and a quoted name can't forge a line" {
   expect text_with("FILE", "").contains(" as \n")
+  expect text_with("FILE", "").contains(" of aa as : nothing in the pack matches\n")
   expect text_with("FILE", " ").contains(" as \" \"\n")
   expect text_with("FILE", " a\nb").contains(" as \" a\u{fffd}b\"\n")
 }

@@ -1,7 +1,7 @@
 // What is hidden, why, when it may return, and each uploader's standing.
 import json { Json }
 import time { Date }
-import ./archive { Archive, IgnoredReply }
+import ./archive { Archive, IgnoredRemoval, IgnoredReply }
 import ./names { Claimant, Hash, NoticeId, Pack, Uploader }
 import ./stages { Stage }
 import ./strikes
@@ -17,6 +17,7 @@ pub data Report {
   empty_packs: List<Pack> = [],
   uploaders: List<Standing>,
   ignored_replies: List<IgnoredReply>,
+  ignored_removals: List<IgnoredRemoval> = [],
 }
 
 // A list that has a default is left out when it's empty.
@@ -40,6 +41,7 @@ pub type Status = clear | warned | suspended
 
 pub fn Report.of(archive: Archive) -> Report {
   claim result.date == archive.today and result.ignored_replies == archive.ignored
+  claim result.ignored_removals == archive.ignored_removals
 
   claim every hash: Hash {
     result.hidden_files.any(file => file.hash == hash) == archive.is_claimed_on(hash, archive.today)
@@ -91,6 +93,7 @@ pub fn Report.of(archive: Archive) -> Report {
     empty_packs: archive.packs.keys().filter(pack => archive.is_pack_empty(pack)),
     uploaders: standings(archive),
     ignored_replies: archive.ignored,
+    ignored_removals: archive.ignored_removals,
   }
 }
 

@@ -1,6 +1,6 @@
 // Uses the library as another project would, with only what takedowns.stet gives it.
 import json
-import takedowns { Archive, Event, Hash, Notice, Policy, Report, Upload }
+import takedowns { Archive, Event, Hash, Notice, Policy, Removal, Report, StaffRemoval, Upload }
 import time { Date }
 
 const example_policy: [u8] = embed "../example/policy.json"
@@ -49,4 +49,18 @@ test "a caller can record its own events, and ask about them" {
   expect takedowns.file_visibility(archive, hash) == :hidden_indefinitely
   expect takedowns.pack_visibility(archive, "art") == :hidden_indefinitely
   expect takedowns.strikes_by_uploader(archive)["ann"].has("N1")
+}
+
+test "a caller can take files out of a pack" {
+  policy = Policy { waiting_days: 10, counting: :calendar_days, strike_limit: 2 }
+  actions: List<takedowns.Action> = [
+    :upload(Upload { uploader: "ann", pack: "art", name: "", hash: "aa" }),
+    :removal(Removal { uploader: "bob", pack: "art", name: "" }),
+    :staff_removal(StaffRemoval { pack: "art", hash: "aa" }),
+  ]
+  report = replay(policy, actions.map(action => Event { date: march(1), action }), march(1))
+  expect report.shown_packs.is_empty() and report.empty_packs == [takedowns.Pack("art")]
+  expect json.encode(report).ends_with(
+    `[{"date":"2026-03-01","uploader":"bob","pack":"art","name":"","reason":"not_theirs"}]}`
+  )
 }
