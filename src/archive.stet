@@ -40,12 +40,17 @@ pub type Archive {
     if @packs.has(pack) { @hash_digits is not none }
   }
 
-  // A file's log has just its uploaders, no day that's still to come, and no claim that isn't real.
-  claim every uploader: Uploader, hash: Hash {
-    (@first_upload(uploader, hash) is not none)
-      == (@uploads.get(hash) is some(log) and log.has_upload_by(uploader))
+  // Whoever has an upload standing is among the file's uploaders.
+  claim every who: Uploader, pack: Pack, hash: Hash, name: Text {
+    if @stands(who, pack, hash, name) { @first_upload(who, hash) is not none }
   }
 
+  // No pack has counted a notice that's still to come.
+  claim every pack: Pack {
+    if @packs.get(pack) is some(contents) { contents.ends_by(@notices.size) }
+  }
+
+  // A file's log has no day that's still to come, and no claim that isn't real.
   claim every hash: Hash {
     if @uploads.get(hash) is some(log) { log.ends_by(@today) }
   }
@@ -189,8 +194,8 @@ pub fn Archive.record(edit self, event: Event) fails Mistake {
     }
   }
 
-  // An upload counts under a claim if it came before the notice, or while the claim was open. That
-  // is settled at its line or the notice's, and only a withdrawal undoes it.
+  // An upload counts under a claim if it stood at the notice, or came while the claim was open.
+  // That is settled at its line or the notice's, and only a withdrawal undoes it.
   claim if succeeds { judges(old self, event, self) }
 
   // A notice is kept as it was sent, and replaces no other.
@@ -258,10 +263,7 @@ pub fn Archive.record(edit self, event: Event) fails Mistake {
   if event.date < @today { fail Mistake.out_of_order(event.date, @today) }
   match event.action {
     :upload(upload) => @add_upload(upload, event.date)
-    :notice(notice) => {
-      @add_notice(notice)
-      proof notice_reaches_every_upload(old self, event, self)
-    }
+    :notice(notice) => @add_notice(notice)
     :counter_notice(counter) => @add_reply(event, :counter_notice, counter.notice, counter.files)
     :withdrawal(withdrawal) => @add_reply(event, :withdrawal, withdrawal.notice, withdrawal.files)
     :suit(filing) => @add_reply(event, :suit, filing.notice, filing.files)
@@ -339,7 +341,8 @@ spec fn judges(before: Archive, event: Event, after: Archive) -> Bool {
   }
 }
 
-// Says whether an event is someone's upload under an open claim, or a notice of a file of theirs.
+// Says whether an event is someone's upload under an open claim, or a notice of a file that they
+// have an upload of standing.
 pub spec fn Archive.is_earned_by(
   self,
   event: Event,
@@ -350,8 +353,9 @@ pub spec fn Archive.is_earned_by(
   match event.action {
     :upload(upload) =>
       upload.uploader == uploader and upload.hash == hash and @is_open(id, hash, event.date)
-    :notice(notice) =>
-      notice.id == id and notice.files.has(hash) and @first_upload(uploader, hash) is not none
+    :notice(notice) => notice.id == id
+      and notice.files.has(hash)
+      and any pack: Pack, name: Text { @stands(uploader, pack, hash, name) }
     else => false
   }
 }
@@ -401,7 +405,7 @@ fn Archive.add_upload(edit self, upload: Upload, date: Date) {
   @hash_digits = @common_length([upload.hash])
 
   edit contents = @packs.get_or_insert_by(upload.pack, () => Contents(upload.uploader))
-  contents.add(upload.uploader, upload.hash, upload.name)
+  contents.add(upload.uploader, upload.hash, upload.name, @notices.size)
   @add_uploader(upload.uploader, upload.hash, date)
 }
 
@@ -429,7 +433,10 @@ fn Archive.add_uploader(edit self, uploader: Uploader, hash: Hash, date: Date) {
   edit uploaders = @uploaders.get_or_insert(hash, Map())
   if not uploaders.has(uploader) { uploaders[uploader] = date }
 
-  @uploads.get_or_insert(hash, UploadLog()).add(uploader, date)
+  if @claims.has(hash) {
+    @uploads.get_or_insert(hash, UploadLog()).add(uploader, date)
+  }
+
   @today = date  // A log can't be ahead of its archive.
 }
 
@@ -448,7 +455,7 @@ fn Archive.add_removal(
   edit contents = @packs[pack]
   matching = Filter { uploader: none, hash, name }
   allowed = Filter { uploader: if sender == contents.owner { none } else { sender }, hash, name }
-  if contents.finds(allowed) { return contents.take_out(allowed) }
+  if contents.finds(allowed) { return contents.take_out(allowed, @notices.size) }
 
   reason: RemovalReason = if contents.finds(matching) { :not_theirs } else { :nothing_matches }
   @ignored_removals.push(IgnoredRemoval { date, uploader: sender, pack, hash, name, reason })
@@ -470,28 +477,7 @@ fn Archive.add_notice(edit self, notice: Notice) {
     }
 
     @claims.get_or_insert(hash, Map()).set(notice.id, :noticed)
-  }
-}
-
-proof fn notice_reaches_every_upload(before: Archive, event: Event, after: Archive) {
-  require identical(after.uploads, before.uploads)
-  require event.action is :notice(notice)
-    and not before.notices.has(notice.id)
-    and every id: NoticeId, hash: Hash {
-      after.stage(id, hash)
-        == if event.action.is_about(id, hash) {
-          some(Stage.noticed)
-        } else {
-          before.stage(id, hash)
-        }
-    }
-
-  claim judges(before, event, after)
-
-  prove every who: Uploader, id: NoticeId, hash: Hash {
-    if before.stage(id, hash) is none and before.uploads.get(hash) is some(log) {
-      log.counts(who, id, :noticed) == log.has_upload_by(who)
-    }
+    if edit @uploads.get(hash) is some(log) { log.open_claim(notice.id) }
   }
 }
 
@@ -678,6 +664,22 @@ pub spec fn Archive.first_upload(self, uploader: Uploader, hash: Hash) -> Date? 
 internal spec fn Archive.counts(self, uploader: Uploader, id: NoticeId, hash: Hash) -> Bool {
   @stage(id, hash) is some(stage)
     and stage is not :withdrawn(_)
+    and (@stood_at(uploader, id, hash) or @came_while_open(uploader, id, hash))
+}
+
+internal spec fn Archive.stood_at(self, uploader: Uploader, id: NoticeId, hash: Hash) -> Bool {
+  @notices.position(id) is some(number) and any pack: Pack {
+    @packs.get(pack) is some(contents) and contents.stood_at(uploader, hash, number)
+  }
+}
+
+internal spec fn Archive.came_while_open(
+  self,
+  uploader: Uploader,
+  id: NoticeId,
+  hash: Hash,
+) -> Bool {
+  @stage(id, hash) is some(stage)
     and @uploads.get(hash) is some(log)
     and log.counts(uploader, id, stage)
 }

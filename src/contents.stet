@@ -1,8 +1,10 @@
 // What has been uploaded to one pack.
 import ./names { Hash, Uploader }
 
-// One upload's time in a pack.
-internal data Stay { uploader: Uploader, hash: Hash, name: Text, stands: Bool = true }
+// One upload's time in a pack, which is told by how many notices the history had at each end.
+internal data Stay { uploader: Uploader, hash: Hash, name: Text, since: Size, until: Size? = none }
+
+internal fn Stay.stands(self) -> Bool { @until is none }
 
 // Picks out the uploads that fit all of the parts that are given.
 internal data Filter { uploader: Uploader?, hash: Hash?, name: Text? }
@@ -24,7 +26,7 @@ pub fn Contents.new(owner: Uploader) -> Contents { Contents { owner } }
 pub spec fn Contents.stands(self, uploader: Uploader, hash: Hash, name: Text) -> Bool {
   opaque
   @stays.any(
-    stay => stay.stands and stay.uploader == uploader and stay.hash == hash and stay.name == name
+    stay => stay.stands() and stay.uploader == uploader and stay.hash == hash and stay.name == name
   )
 }
 
@@ -36,13 +38,31 @@ pub spec fn Contents.holds(self, hash: Hash) -> Bool {
   any uploader: Uploader, name: Text { @stands(uploader, hash, name) }
 }
 
+// Says whether someone had an upload of a file standing here at the notice with this number.
+internal spec fn Contents.stood_at(self, uploader: Uploader, hash: Hash, number: Int) -> Bool {
+  opaque
+  @stays.any(
+    stay => stay.uploader == uploader
+      and stay.hash == hash
+      and stay.since <= number
+      and if stay.until is some(until) { number < until } else { true }
+  )
+}
+
+internal spec fn Contents.ends_by(self, notice_count: Int) -> Bool {
+  opaque
+  every stay in @stays {
+    stay.since <= notice_count and (stay.until else 0) <= notice_count
+  }
+}
+
 internal spec fn Contents.has_match(self, filter: Filter) -> Bool {
   any who: Uploader, hash: Hash, name: Text {
     @stands(who, hash, name) and filter.fits(who, hash, name)
   }
 }
 
-internal fn Contents.add(edit self, uploader: Uploader, hash: Hash, name: Str) {
+internal fn Contents.add(edit self, uploader: Uploader, hash: Hash, name: Str, notice_count: Size) {
   claim @owner == old @owner
   claim every who: Uploader, file: Hash, called: Text {
     @stands(who, file, called)
@@ -50,17 +70,17 @@ internal fn Contents.add(edit self, uploader: Uploader, hash: Hash, name: Str) {
         or (who == uploader and file == hash and called == name))
   }
 
-  @stays.push(Stay { uploader, hash, name })
+  @stays.push(Stay { uploader, hash, name, since: notice_count })
 }
 
 // Says whether a standing upload fits.
 internal fn Contents.finds(self, filter: Filter) -> Bool {
   claim result == @has_match(filter)
 
-  @stays.any(stay => stay.stands and filter.fits(stay.uploader, stay.hash, stay.name))
+  @stays.any(stay => stay.stands() and filter.fits(stay.uploader, stay.hash, stay.name))
 }
 
-internal fn Contents.take_out(edit self, filter: Filter) {
+internal fn Contents.take_out(edit self, filter: Filter, notice_count: Size) {
   claim @owner == old @owner
   claim every who: Uploader, hash: Hash, name: Text {
     @stands(who, hash, name)
@@ -68,14 +88,16 @@ internal fn Contents.take_out(edit self, filter: Filter) {
   }
 
   for edit stay in @stays {
-    if filter.fits(stay.uploader, stay.hash, stay.name) { stay.stands = false }
+    if stay.stands() and filter.fits(stay.uploader, stay.hash, stay.name) {
+      stay.until = notice_count
+    }
   }
 }
 
 pub fn Contents.is_empty(self) -> Bool {
   claim result == every hash: Hash { not @holds(hash) }
 
-  not @stays.any(stay => stay.stands)
+  not @stays.any(stay => stay.stands())
 }
 
 // Returns the files that the pack holds, in the order of their first uploads.
@@ -97,7 +119,7 @@ fn Contents.held_by_key<K: Key + Copy>(self, key: fn(Stay) -> K) -> List<K> {
   var is_held = Map<K, Bool>()
   for stay in @stays {
     edit held = is_held.get_or_insert(key(stay), false)
-    if stay.stands { held = true }
+    if stay.stands() { held = true }
   }
 
   is_held.filter_map((each, held) => if held { each } else { none })

@@ -500,3 +500,83 @@ test "only the owner takes out another person's upload, and removals with no eff
     """
   expect_report(lines, "--on 2026-03-06", expected)
 }
+
+test "an upload that was taken out before a notice earns no strike" with scenarios {
+  lines = [
+    upload_line("03-02", "ann", "art"),
+    upload_line("03-02", "bob", "mix"),
+    upload_line("03-02", "cat", "one"),
+    upload_line("03-02", "cat", "two"),
+    upload_line("03-02", "dan", "art", "aa", "copy.png"),
+    removal_line("03-03", "bob", "mix"),
+    removal_line("03-03", "cat", "one"),
+    removal_line("03-03", "ann", "art", name: "copy.png"),
+    line("03-03", "notice", `"id":"N1","claimant":"Moth","files":["aa"]`),
+    removal_line("03-03", "ann", "art", "aa"),
+    upload_line("03-04", "eve", "new"),
+    removal_line("03-04", "eve", "new"),
+    line("03-05", "notice", `"id":"N2","claimant":"Moth","files":["aa"]`),
+  ]
+  expected = """
+    As of 2026-03-05
+
+    Hidden files:
+      aa: no return date
+        notice N1 from Moth: unanswered
+        notice N2 from Moth: unanswered
+        in two as title.png
+
+    Hidden packs:
+      two: no return date (holds aa)
+
+    Packs that may be shown: none
+
+    Empty packs:
+      art
+      mix
+      one
+      new
+
+    Uploaders:
+      ann: warned, 1 strike (N1)
+      bob: clear
+      cat: suspended, 2 strikes (N1, N2)
+      dan: clear
+      eve: warned, 1 strike (N1)
+
+    Replies with no effect: none
+    """
+  expect_report(lines, "--on 2026-03-05", expected)
+}
+
+test "files that come back keep their order in the JSON report" with scenarios {
+  lines = [
+    upload_line("03-02", "ann", "art", "aa", "a.png"),
+    upload_line("03-02", "ann", "art", "aa", "b.png"),
+    upload_line("03-02", "ann", "art", "bb", "c.png"),
+    upload_line("03-02", "cat", "old", "cc", "d.png"),
+    removal_line("03-03", "", "art"),
+    removal_line("03-03", "", "old"),
+    line("03-04", "notice", `"id":"N1","claimant":"Moth","files":["aa","bb"]`),
+    upload_line("03-05", "bob", "art", "bb", "c.png"),
+    upload_line("03-05", "bob", "art", "aa", "b.png"),
+    upload_line("03-05", "bob", "art", "aa", "a.png"),
+    upload_line("03-05", "bob", "art", "aa", "e.png"),
+    upload_line("03-05", "cat", "art", "cc", "f.png"),
+    removal_line("03-06", "ann", "art", name: "e.png"),
+    removal_line("03-06", "bob", "art", "cc", "f.png"),
+    removal_line("03-06", "", "old"),
+  ]
+  expected = `{"date":"2026-03-06","hidden_files":[{"hash":"aa","claims":[{"notice":"N1",`
+    + `"claimant":"Moth","stage":"noticed"}],"copies":[{"pack":"art","name":"a.png"},`
+    + `{"pack":"art","name":"b.png"}]},{"hash":"bb","claims":[{"notice":"N1",`
+    + `"claimant":"Moth","stage":"noticed"}],"copies":[{"pack":"art","name":"c.png"}]}],`
+    + `"hidden_packs":[{"pack":"art","hidden_files":["aa","bb"]}],"shown_packs":[],`
+    + `"empty_packs":["old"],"uploaders":[{"uploader":"ann","status":"clear","strikes":[]},`
+    + `{"uploader":"bob","status":"warned","strikes":["N1"]},{"uploader":"cat",`
+    + `"status":"clear","strikes":[]}],"ignored_replies":[],`
+    + `"ignored_removals":[{"date":"2026-03-06","uploader":"bob","pack":"art","hash":"cc",`
+    + `"name":"f.png","reason":"not_theirs"},{"date":"2026-03-06","pack":"old",`
+    + `"reason":"nothing_matches"}]}`
+  expect_report(lines, "--on 2026-03-06 --json", expected)
+}

@@ -161,7 +161,9 @@ fn add_notice(edit rng: random.Rng, edit model: Model) -> Event {
   (id, claimant) = (NoticeId("N{model.claims.size}"), pick(edit rng, claimants))
   files = List.filled_by(1 + rng.below(3), _ => pick(edit rng, hashes))
   for hash in Set.of(files) {
-    model.claims.push(ModelClaim { notice: id, claimant, hash, struck: model.uploaders(hash) })
+    standing = model.uploads.filter(each => each.stands and each.hash == hash)
+    struck = Set.of(standing.map(each => each.uploader))
+    model.claims.push(ModelClaim { notice: id, claimant, hash, struck })
   }
 
   notice(model.day, id, spelled(files), claimant)

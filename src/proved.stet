@@ -86,8 +86,9 @@ spec fn stands_after(
       and not last.action.takes_out(owner, who, pack, hash, name))
 }
 
-// Whoever uploads a file before a notice names it, or while that claim is open, keeps the strike
-// until the claim is withdrawn. If the policy removes strikes, they have it whenever it's open.
+// Whoever has an upload of a file standing when a notice names it, or uploads it while that claim
+// is open, keeps the strike until the claim is withdrawn, whatever is taken out. If the policy
+// removes strikes, they have it whenever it's open.
 pub fn strike_stays(
   before: Archive,
   earning: Event,
@@ -133,8 +134,8 @@ spec fn withdraws(event: Event, id: NoticeId, hash: Hash) -> Bool {
   event.action is :withdrawal(_) and event.action.is_about(id, hash)
 }
 
-// Nobody has a notice's strike unless they uploaded one of its files before it, or while its claim
-// on that file was open.
+// Nobody has a notice's strike unless they had an upload of one of its files standing at it, or
+// made one while its claim on that file was open.
 pub fn strike_is_earned(
   policy: Policy,
   uploader: Uploader,

@@ -238,7 +238,7 @@ fn holds_any(archive: Archive, pack: Pack, files: Map<Hash, Visibility>) -> Bool
   claim if visibility.are_hidden_files(archive, files) { result == archive.is_pack_hidden(pack) }
 
   archive.packs.get(pack) is some(contents)
-    and contents.stays.any(stay => stay.stands and files.has(stay.hash))
+    and contents.stays.any(stay => stay.stands() and files.has(stay.hash))
 }
 
 fn shown_packs(archive: Archive, files: Map<Hash, Visibility>) -> List<Pack> {

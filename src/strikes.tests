@@ -1,6 +1,9 @@
 import random
+import ./events { Event }
+import ./names { Pack }
 import ./samples {
-  counter, dismissal, judgment, march, notice, replayed, suit, ten_days, upload, withdrawal,
+  counter, dismissal, judgment, march, notice, removal, replayed, staff_removal, suit, ten_days,
+  upload, withdrawal,
 }
 
 fn count(archive: Archive, uploader: Uploader) -> Int {
@@ -89,25 +92,66 @@ test "the policy can remove the strike when the uploader wins" {
   expect count(archive, "ann") == 0
 }
 
+test "an upload before a notice counts only if it stands at the notice's line" {
+  taking = each(removal(2, "bob", "art"), removal(2, "ann", "art", "aa"), staff_removal(2, "art"))
+  uploads: List<Event> = [upload(1, "ann", "art", "bb"), upload(1, "bob", "art", "aa")]
+  (noticed, again) = (notice(2, "N1", "aa"), upload(2, "bob", "art", "aa"))
+  expect count(replayed(uploads + [taking, noticed]), "bob") == 0
+  expect count(replayed(uploads + [noticed, taking]), "bob") == 1
+  expect count(replayed(uploads + [taking, again, noticed]), "bob") == 1
+  expect count(replayed(uploads + [taking, noticed, again, taking]), "bob") == 1
+  expect count(replayed(uploads + [upload(1, "bob", "mix", "aa"), taking, noticed]), "bob") == 1
+}
+
+test "a file that leaves and comes back is judged at each notice, and a later removal changes nothing" {
+  (adding, taking) = (upload(1, "ann", "art", "aa"), removal(1, "ann", "art"))
+  archive = replayed([
+    adding,
+    notice(1, "N1", "aa"),
+    taking,
+    notice(1, "N2", "aa"),
+    suit(1, "N2"),
+    dismissal(1, "N2"),
+    taking,
+    adding,
+    notice(1, "N3", "aa"),
+    taking,
+    notice(1, "N4", "aa"),
+    suit(1, "N2"),
+  ])
+  expect by_uploader(archive)["ann"] == Set.of([NoticeId("N1"), "N3"])
+}
+
 fn is_open_now(archive: Archive, id: NoticeId) -> Bool {
   archive.stage(id, "aa") is some(stage) and stage.is_open(archive.today)
 }
 
 // The model's histories are short and have three uploaders, who are all soon struck. Here one file
-// has many uploads, by regulars and by newcomers, while its claims end and reopen again and again.
+// has many uploads, by regulars and by newcomers, which come and go while its claims end and reopen
+// again and again.
 test "each upload is judged by the claims as they were at its line" (seed: u64, forgives: Bool) {
   policy = Policy { ..ten_days(), waiting_days: 1, restoration_removes_strike: forgives }
   var rng = random.new(seed), today = 1
-  var archive = replayed([upload(1, "ann", "art", "aa"), notice(1, "N0", "aa")], policy)
-  var everyone = Set.of([Uploader("ann")])
-  var counted = Map.of_pairs([(NoticeId("N0"), copy everyone)])
+  var archive = replayed(
+    [
+      upload(1, "ann", "art", "aa"),
+      upload(1, "ann", "mix0", "bb"),
+      upload(1, "ann", "mix1", "bb"),
+      notice(1, "N0", "aa"),
+    ],
+    policy,
+  )
+  var standing = Set.of([(Uploader("ann"), Pack("art"))])
+  var counted = Map.of_pairs([(NoticeId("N0"), Set.of([Uploader("ann")]))])
   while today < 15 {
     id = counted.key_at(rng.below(counted.size))
-    match rng.below(50) {
+    uploader = Uploader("fan{rng.below(if rng.below(4) == 0 { 40 } else { 2 })}")
+    pack = Pack("mix{rng.below(2)}")
+    match rng.below(58) {
       0 => {
         new_id = NoticeId("N{counted.size}")
         archive.record(notice(today, new_id, "aa"))
-        counted[new_id] = everyone
+        counted[new_id] = Set.of(standing.map(each => each.0))
       }
       1 if rng.below(4) == 0 => {
         archive.record(withdrawal(today, id))
@@ -121,21 +165,28 @@ test "each upload is judged by the claims as they were at its line" (seed: u64, 
         today += 1
         archive.advance_to(march(today))
       }
+      20..=26 => {
+        archive.record(removal(today, uploader, pack))
+        standing.swap_remove((uploader, pack))
+      }
+      27 => {
+        archive.record(staff_removal(today, pack))
+        standing.retain(each => each.1 != pack)
+      }
       else => {
-        uploader = Uploader("fan{rng.below(if rng.below(4) == 0 { 40 } else { 2 })}")
         for each in counted.keys() {
           if is_open_now(archive, each) { counted[each].add(uploader) }
         }
 
-        everyone.add(uploader)
-        archive.record(upload(today, uploader, "mix", "aa"))
+        standing.add((uploader, pack))
+        archive.record(upload(today, uploader, pack, "aa"))
       }
     }
 
     var expected = Map<Uploader, Set<NoticeId>>()
     for each, uploaders in counted {
       if forgives and not is_open_now(archive, each) { continue }
-      for uploader in uploaders { expected.get_or_insert(uploader, Set()).add(each) }
+      for who in uploaders { expected.get_or_insert(who, Set()).add(each) }
     }
 
     expect by_uploader(archive) == expected

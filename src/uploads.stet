@@ -1,4 +1,5 @@
-// One file's uploads in the order of their lines, and which of them count under each claim.
+// One file's uploads since its first notice, in the order of their lines, and which of them were
+// made while each claim was open.
 import time { Date }
 import ./names { NoticeId, Uploader }
 import ./repeats { Repeats }
@@ -11,7 +12,7 @@ pub data Period { start: Size, end: Size, stage: Stage }
 
 pub type UploadLog {
   pub readonly entries: List<Entry> = [],
-  // A claim's first period starts at the file's first upload, even if its notice came later. A new
+  // A claim's first period starts at its notice. A new
   // one starts whenever a reply ends or reopens the claim. These are all but its present one.
   pub readonly past: Map<NoticeId, List<Period>> = Map(),
 }
@@ -30,11 +31,6 @@ pub fn UploadLog.new() -> UploadLog { UploadLog {} }
 pub spec fn UploadLog.ends_by(self, day: Date) -> Bool {
   opaque
   every entry in @entries { entry.date <= day }
-}
-
-pub spec fn UploadLog.has_upload_by(self, uploader: Uploader) -> Bool {
-  opaque
-  @entries.any(entry => entry.uploader == uploader)
 }
 
 // Says whether someone has an upload that counts under a claim, which is now at `stage`.
@@ -67,6 +63,15 @@ pub fn UploadLog.add(edit self, uploader: Uploader, date: Date) {
   }
 
   @entries.push(Entry { uploader, date })
+}
+
+// Call this at a claim's notice. An empty period makes its present one start here.
+pub fn UploadLog.open_claim(edit self, id: NoticeId) {
+  claim @entries == old @entries
+  claim every other: NoticeId { other == id or @past.get(other) == (old @past).get(other) }
+  claim every who: Uploader, stage: Stage { not @counts(who, id, stage) }
+
+  @past[id] = [Period { start: @entries.size, end: @entries.size, stage: :noticed }]
 }
 
 // Call this when a claim moves from one stage to the next, so that no upload is judged again.
