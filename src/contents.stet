@@ -1,5 +1,6 @@
 // What has been uploaded to one pack.
 import ./names { Hash, Uploader }
+import ./stay_index { StayIndex }
 
 // One upload's time in a pack, which is told by how many notices the history had at each end.
 internal data Stay { uploader: Uploader, hash: Hash, name: Text, since: Size, until: Size? = none }
@@ -9,7 +10,7 @@ internal fn Stay.stands(self) -> Bool { @until is none }
 // Picks out the uploads that fit all of the parts that are given.
 internal data Filter { uploader: Uploader?, hash: Hash?, name: Text? }
 
-internal fn Filter.fits(self, uploader: Uploader, hash: Hash, name: Text) -> Bool {
+internal spec fn Filter.fits(self, uploader: Uploader, hash: Hash, name: Text) -> Bool {
   (@uploader is none or @uploader == uploader)
     and (@hash is none or @hash == hash)
     and (@name is none or @name == name)
@@ -18,6 +19,7 @@ internal fn Filter.fits(self, uploader: Uploader, hash: Hash, name: Text) -> Boo
 pub type Contents {
   pub readonly owner: Uploader,
   internal readonly stays: List<Stay> = [],  // In the order of their lines, even if taken out.
+  index: StayIndex = StayIndex(),
 }
 
 pub fn Contents.new(owner: Uploader) -> Contents { Contents { owner } }
@@ -74,10 +76,10 @@ internal fn Contents.add(edit self, uploader: Uploader, hash: Hash, name: Str, n
 }
 
 // Says whether a standing upload fits.
-internal fn Contents.finds(self, filter: Filter) -> Bool {
+internal fn Contents.finds(edit self, filter: Filter) -> Bool {
   claim result == @has_match(filter)
 
-  @stays.any(stay => stay.stands() and filter.fits(stay.uploader, stay.hash, stay.name))
+  @index.find(@stays, filter) is not none
 }
 
 internal fn Contents.take_out(edit self, filter: Filter, notice_count: Size) {
@@ -87,11 +89,7 @@ internal fn Contents.take_out(edit self, filter: Filter, notice_count: Size) {
       == ((old self).stands(who, hash, name) and not filter.fits(who, hash, name))
   }
 
-  for edit stay in @stays {
-    if stay.stands() and filter.fits(stay.uploader, stay.hash, stay.name) {
-      stay.until = notice_count
-    }
-  }
+  while @index.find(@stays, filter) is some(at) { @stays[at].until = notice_count }
 }
 
 pub fn Contents.is_empty(self) -> Bool {

@@ -1,0 +1,72 @@
+#!/usr/bin/env python3
+# Taking 80,000 files out of one pack mustn't cost its uploads times its removals, however they're
+# named, and whoever asks. So each history is timed against one with as many lines, all uploads.
+import json
+import os
+import subprocess
+
+COUNT = 80_000
+MOST_TIMES_SLOWER = 5
+EACH = range(COUNT)
+
+
+def upload(n, **fields):
+    return dict(type="upload", uploader="bob", pack="art", name=f"f{n}", hash=f"{n:064x}") | fields
+
+
+def removal(sender, of={}, by=()):
+    who = dict(type="removal", uploader=sender) if sender else dict(type="staff_removal")
+    return who | dict(pack="art") | {part: of[part] for part in by}
+
+
+def notice(n):
+    return dict(type="notice", id=f"n{n}", claimant="Studio", files=[FILE])
+
+
+FILE = upload(0)["hash"]
+FIRST = upload(COUNT, uploader="ann")  # Ann owns the pack, and this file of hers stays in it.
+
+
+def one_at_a_time(sender, by, **shared):
+    uploads = [upload(n, **shared) for n in EACH]
+    return uploads + [removal(sender, each, by) for each in uploads]
+
+
+# Each gives a history, how many of its removals have no effect, and how many strikes it leaves.
+def cases():
+    yield "the owner, by hash", one_at_a_time("ann", ["hash"]), 0, 0
+    yield "the staff, by name", one_at_a_time(None, ["name"], hash=FILE), 0, 0
+    yield "their uploader, by both", one_at_a_time("bob", ["hash", "name"], name="x"), 0, 0
+    yield "a stranger", one_at_a_time("eve", ["hash"]), COUNT, 0
+    yield "a stranger, all of it", one_at_a_time("eve", []), COUNT, 0
+    yield "the same file again", one_at_a_time("ann", ["hash"], hash=FILE), COUNT - 1, 0
+    yield "in and out", [each for n in EACH for each in (upload(n), removal("bob"))], 0, 0
+
+    crowd = [upload(0, uploader=f"fan{n}") for n in EACH] + [removal(f"fan{n}") for n in EACH]
+    yield "a crowd that left before the notices", crowd + [notice(n) for n in EACH], 0, 0
+
+    visits = [each for n in EACH for each in (upload(0, uploader=f"fan{n}"), removal(f"fan{n}"))]
+    yield "notices after many visits", visits + [upload(0)] + [notice(n) for n in EACH], 0, COUNT
+
+
+def run(events):
+    with open("history.jsonl", "w") as file:
+        file.writelines(json.dumps(dict(date="2026-03-02") | event) + "\n" for event in [FIRST] + events)
+    command = [os.environ["PROGRAM"], "policy.json", "history.jsonl", "--json", "--on", "2026-03-02"]
+    before = os.times()
+    output = subprocess.run(command, check=True, stdout=subprocess.PIPE, timeout=120).stdout
+    after = os.times()
+    seconds = after.children_user + after.children_system - before.children_user - before.children_system
+    return json.loads(output), seconds / len(events)
+
+
+with open("policy.json", "w") as policy:
+    policy.write('{"waiting_days":10,"counting":"calendar_days","strike_limit":3}')
+
+_, upload_time = run([upload(n) for n in range(2 * COUNT)])
+for name, events, ignored, strikes in cases():
+    report, line_time = run(events)
+    print(f"{name}: {line_time / upload_time:.1f} times as long")
+    assert len(report.get("ignored_removals", [])) == ignored, name
+    assert sum(len(each["strikes"]) for each in report["uploaders"]) == strikes, name
+    assert line_time <= MOST_TIMES_SLOWER * upload_time, name
