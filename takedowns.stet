@@ -42,7 +42,7 @@ pub type Mistake = archive.Mistake
 pub type IgnoredReply = archive.IgnoredReply
 pub type Reason = archive.Reason
 pub type IgnoredRemoval = archive.IgnoredRemoval
-pub type RemovalReason = archive.RemovalReason
+pub type RemovalReason = contents.RemovalReason
 pub type Reply = stages.Reply
 pub type Stage = stages.Stage
 pub type Visibility = visibility.Visibility

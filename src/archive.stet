@@ -1,6 +1,6 @@
 // An archive's files, packs and claims, as they stand on one day.
 import time { Date }
-import ./contents { Contents, Filter }
+import ./contents { Contents, RemovalReason }
 import ./events { Action, Event, Hashes, Notice, Upload, Withdrawal }
 import ./names { Hash, NoticeId, Pack, Uploader }
 import ./policy { Policy }
@@ -74,8 +74,6 @@ pub data IgnoredRemoval {
   reason: RemovalReason,
 }
 
-pub type RemovalReason = nothing_matches | not_theirs
-
 // Something that can't be true of a real history.
 pub type Mistake =
   | out_of_order(date: Date, today: Date)
@@ -135,19 +133,6 @@ pub fn Archive.record(edit self, event: Event) fails Mistake {
   // An event touches no claim but those that it names.
   claim every id: NoticeId, hash: Hash {
     if not event.action.is_about(id, hash) { @stage(id, hash) == (old self).stage(id, hash) }
-  }
-
-  // An upload leaves a pack only by a removal from that pack, which its own uploader, the pack's
-  // owner or the staff sent.
-  claim every who: Uploader, pack: Pack, hash: Hash, name: Text {
-    if (old self).stands(who, pack, hash, name) and not @stands(who, pack, hash, name) {
-      match event.action {
-        :removal(sent) =>
-          sent.pack == pack and (sent.uploader == who or (old self).owner(pack) == sent.uploader)
-        :staff_removal(sent) => sent.pack == pack
-        else => false
-      }
-    }
   }
 
   // An upload always reaches its own pack.
@@ -401,12 +386,52 @@ spec fn Archive.is_claimant(self, withdrawal: Withdrawal) -> Bool {
 
 fn Archive.add_upload(edit self, upload: Upload, date: Date) {
   proved require @today <= date
+  spec event = Event { date, action: :upload(upload) }
+
+  claim if fails { identical(self, old self) }
+  claim if succeeds { @holds(upload.pack, upload.hash) }
+  claim if succeeds { moves_files(old self, event, self) }
+  claim if succeeds { judges(old self, event, self) }
 
   @hash_digits = @common_length([upload.hash])
+  @add_uploader(upload.uploader, upload.hash, date)
+  @add_to_pack(upload)
+}
+
+fn Archive.add_to_pack(edit self, upload: Upload) {
+  proved require @hash_digits == upload.hash.digits()
+  proved require @first_upload(upload.uploader, upload.hash) is not none
+
+  claim identical(self, Archive { ..old self, packs: @packs }) and keeps_past(old self, self)
+  claim counts_the_same(old self, self)
+  claim @stands(upload.uploader, upload.pack, upload.hash, upload.name)
+  claim every pack: Pack {
+    @owner(pack) == ((old self).owner(pack) else Action.upload(upload).adds_to(pack))
+  }
+
+  claim every who: Uploader, pack: Pack, hash: Hash, name: Text {
+    @stands(who, pack, hash, name)
+      == ((old self).stands(who, pack, hash, name)
+        or Action.upload(upload).is_upload_of(who, pack, hash, name))
+  }
 
   edit contents = @packs.get_or_insert_by(upload.pack, () => Contents(upload.uploader))
   contents.add(upload.uploader, upload.hash, upload.name, @notices.size)
-  @add_uploader(upload.uploader, upload.hash, date)
+}
+
+spec fn counts_the_same(before: Archive, after: Archive) -> Bool {
+  every who: Uploader, id: NoticeId, hash: Hash {
+    after.counts(who, id, hash) == before.counts(who, id, hash)
+  }
+}
+
+// Says whether just the same uploads stood at each notice so far.
+spec fn keeps_past(before: Archive, after: Archive) -> Bool {
+  every who: Uploader, pack: Pack, hash: Hash, number: Int {
+    if number < before.notices.size {
+      after.stood_in(who, pack, hash, number) == before.stood_in(who, pack, hash, number)
+    }
+  }
 }
 
 fn Archive.add_uploader(edit self, uploader: Uploader, hash: Hash, date: Date) {
@@ -449,24 +474,107 @@ fn Archive.add_removal(
   hash: Hash?,
   name: Text?,
 ) {
+  claim if fails { identical(self, old self) }
+  claim identical(self, Archive { ..old self, packs: @packs, ignored_removals: @ignored_removals })
+  claim keeps_past(old self, self)
+  claim counts_the_same(old self, self)
+  claim every other: Pack { @owner(other) == (old self).owner(other) }
+  claim every who: Uploader, other: Pack, file: Hash, called: Text {
+    @stands(who, other, file, called)
+      == ((old self).stands(who, other, file, called)
+        and not (succeeds
+          and other == pack
+          and (hash else file) == file
+          and (name else called) == called
+          and (sender is none or sender == who or sender == @owner(pack))))
+  }
+
   if not @packs.has(pack) { fail Mistake.unknown_pack(pack) }
   if hash is some(given) { _ = @common_length([given]) }
 
-  edit contents = @packs[pack]
-  matching = Filter { uploader: none, hash, name }
-  allowed = Filter { uploader: if sender == contents.owner { none } else { sender }, hash, name }
-  if contents.finds(allowed) { return contents.take_out(allowed, @notices.size) }
+  if @packs[pack].remove(sender, hash, name, @notices.size) is some(reason) {
+    @ignored_removals.push(IgnoredRemoval { date, uploader: sender, pack, hash, name, reason })
+  }
 
-  reason: RemovalReason = if contents.finds(matching) { :not_theirs } else { :nothing_matches }
-  @ignored_removals.push(IgnoredRemoval { date, uploader: sender, pack, hash, name, reason })
+  prove every who: Uploader, other: Pack, file: Hash, called: Text {
+    if @stands(who, other, file, called) { (old self).stands(who, other, file, called) }
+  }
+
+  prove every other: Pack, file: Hash {
+    if @holds(other, file) { (old self).holds(other, file) }
+  }
 }
 
 fn Archive.add_notice(edit self, notice: Notice) {
+  spec length = old @hash_digits else notice.files[0].digits()
+
+  claim if fails { identical(self, old self) } else { @hash_digits == length }
+  claim succeeds
+    == (not (old @notices).has(notice.id)
+      and every hash in notice.files { hash.digits() == length })
+  claim if fails mistake {
+    match mistake {
+      :repeated_notice(id) => id == notice.id and @notices.has(id)
+      :wrong_hash_length(hash, wanted) =>
+        wanted == length and notice.files.has(hash) and hash.digits() != length
+      else => false
+    }
+  }
+
+  claim every id: NoticeId, hash: Hash {
+    @stage(id, hash)
+      == if succeeds and id == notice.id and notice.files.has(hash) {
+        some(Stage.noticed)
+      } else {
+        (old self).stage(id, hash)
+      }
+  }
+
+  claim if succeeds {
+    every id: NoticeId {
+      @notices.get(id) == if id == notice.id { some(notice) } else { (old @notices).get(id) }
+    }
+  }
+
+  claim if succeeds {
+    every who: Uploader, id: NoticeId, hash: Hash {
+      @counts(who, id, hash)
+        == if id == notice.id {
+          notice.files.has(hash)
+            and any pack: Pack, name: Text { (old self).stands(who, pack, hash, name) }
+        } else {
+          (old self).counts(who, id, hash)
+        }
+    }
+  }
+
   if @notices.has(notice.id) { fail Mistake.repeated_notice(notice.id) }
 
   @hash_digits = @common_length(notice.files)
+  prove every pack: Pack {
+    if @packs.get(pack) is some(contents) { contents.is_ready_for(@notices.size) }
+  } by {
+    if @packs.get(pack) is some(contents) { contents.next_notice(@notices.size) }
+  }
+
   @notices[notice.id] = notice
   for at, hash in notice.files {
+    invariant every file: Hash {
+      if @uploads.get(file) is some(log) { log.ends_by(@today) }
+    }
+
+    invariant every id: NoticeId, file: Hash {
+      if @uploads.get(file) is some(log) and log.past.has(id) {
+        @claims.get(file) is some(claims) and claims.has(id)
+      }
+    }
+
+    invariant every who: Uploader, id: NoticeId, file: Hash, stage: Stage {
+      logs(@uploads, who, id, file, stage)
+        == (logs(old @uploads, who, id, file, stage)
+          and not (id == notice.id and notice.files[..at].has(file)))
+    }
+
     invariant every id: NoticeId, file: Hash {
       @stage(id, file)
         == if id == notice.id and notice.files[..at].has(file) {
@@ -478,6 +586,16 @@ fn Archive.add_notice(edit self, notice: Notice) {
 
     @claims.get_or_insert(hash, Map()).set(notice.id, :noticed)
     if edit @uploads.get(hash) is some(log) { log.open_claim(notice.id) }
+  }
+
+  prove @notices.position(notice.id) == (old @notices).size
+  prove every id: NoticeId {
+    id == notice.id or @notices.position(id) == (old @notices).position(id)
+  }
+
+  prove every who: Uploader, hash: Hash {
+    @stood_at(who, notice.id, hash)
+      == any pack: Pack, name: Text { (old self).stands(who, pack, hash, name) }
   }
 }
 
@@ -668,9 +786,18 @@ internal spec fn Archive.counts(self, uploader: Uploader, id: NoticeId, hash: Ha
 }
 
 internal spec fn Archive.stood_at(self, uploader: Uploader, id: NoticeId, hash: Hash) -> Bool {
-  @notices.position(id) is some(number) and any pack: Pack {
-    @packs.get(pack) is some(contents) and contents.stood_at(uploader, hash, number)
-  }
+  @notices.position(id) is some(number)
+    and any pack: Pack { @stood_in(uploader, pack, hash, number) }
+}
+
+internal spec fn Archive.stood_in(
+  self,
+  who: Uploader,
+  pack: Pack,
+  hash: Hash,
+  number: Int,
+) -> Bool {
+  @packs.get(pack) is some(contents) and contents.stood_at(who, hash, number)
 }
 
 internal spec fn Archive.came_while_open(
@@ -679,9 +806,17 @@ internal spec fn Archive.came_while_open(
   id: NoticeId,
   hash: Hash,
 ) -> Bool {
-  @stage(id, hash) is some(stage)
-    and @uploads.get(hash) is some(log)
-    and log.counts(uploader, id, stage)
+  @stage(id, hash) is some(stage) and logs(@uploads, uploader, id, hash, stage)
+}
+
+spec fn logs(
+  uploads: Map<Hash, UploadLog>,
+  who: Uploader,
+  id: NoticeId,
+  hash: Hash,
+  stage: Stage,
+) -> Bool {
+  uploads.get(hash) is some(log) and log.counts(who, id, stage)
 }
 
 pub spec fn Archive.owner(self, pack: Pack) -> Uploader? { (try @packs.get(pack)).owner }
@@ -720,11 +855,33 @@ pub fn Archive.is_file_hidden(self, hash: Hash) -> Bool {
 }
 
 // A pack is one download, so a single hidden file hides all of it.
+pub spec fn Archive.hides_pack(self, pack: Pack) -> Bool {
+  any hash: Hash { @holds(pack, hash) and @is_claimed_on(hash, @today) }
+}
+
 pub fn Archive.is_pack_hidden(self, pack: Pack) -> Bool {
-  claim result == any hash: Hash { @holds(pack, hash) and @is_file_hidden(hash) }
+  claim result == @hides_pack(pack)
 
   contents = @packs.get(pack) else return false
-  contents.files().any(hash => @is_file_hidden(hash))
+  proof contents.each_stands()
+
+  // A file may have many uploads and many claims, so its claims are looked at only once.
+  var cleared = Set<Hash>()
+  for at, stay in contents.stays {
+    invariant every seen in contents.stays[..at] {
+      if seen.stands() { not @is_claimed_on(seen.hash, @today) }
+    }
+
+    invariant every hash: Hash {
+      if cleared.has(hash) { not @is_claimed_on(hash, @today) }
+    }
+
+    if not stay.stands() or not @claims.has(stay.hash) or cleared.has(stay.hash) { continue }
+    if @is_file_hidden(stay.hash) { return true }
+    cleared.add(stay.hash)
+  }
+
+  false
 }
 
 // Says whether a pack has had uploads, and all of them have been taken out.

@@ -111,6 +111,7 @@ pub fn strike_stays(
   archive.record(earning)
   for event in events {
     invariant archive.counts(uploader, id, hash)
+    invariant archive.first_upload(uploader, hash) is not none
 
     archive.record(event)
   }
@@ -196,6 +197,46 @@ spec fn is_withdrawn(archive: Archive, id: NoticeId) -> Bool {
   every hash: Hash { archive.stage(id, hash) is none | some(:withdrawn(_)) }
 }
 
+// An upload leaves a pack only by a removal from that pack, which its own uploader, the pack's
+// owner or the staff sent.
+pub fn upload_is_safe(before: Archive, event: Event) -> Archive {
+  claim if succeeds {
+    every who: Uploader, pack: Pack, hash: Hash, name: Text {
+      if before.stands(who, pack, hash, name) and not result.stands(who, pack, hash, name) {
+        match event.action {
+          :removal(sent) =>
+            sent.pack == pack and (sent.uploader == who or before.owner(pack) == sent.uploader)
+          :staff_removal(sent) => sent.pack == pack
+          else => false
+        }
+      }
+    }
+  }
+
+  var archive = copy before
+  archive.record(event)
+  archive
+}
+
+// Taking a file out changes no claim, and gives or removes no strike.
+pub fn removal_is_no_reply(before: Archive, event: Event) -> Archive {
+  proved require event.action is :removal(_) | :staff_removal(_) and event.date == before.today
+
+  claim if succeeds {
+    every id: NoticeId, hash: Hash { result.stage(id, hash) == before.stage(id, hash) }
+  }
+
+  claim if succeeds {
+    every who: Uploader, id: NoticeId, hash: Hash {
+      strikes.is_struck_over(result, who, id, hash) == strikes.is_struck_over(before, who, id, hash)
+    }
+  }
+
+  var archive = copy before
+  archive.record(event)
+  archive
+}
+
 // A file is back by the day that a report gave, unless a notice, a suit or a judgment comes first.
 pub fn file_returns(before: Archive, listed: HiddenFile, events: [Event], day: Date) -> Report {
   proved require listed.return_day is some(promised) and promised <= day
@@ -264,7 +305,7 @@ pub fn pack_returns(before: Archive, listed: HiddenPack, events: [Event], day: D
     if archive.is_file_hidden(hash) { before.is_claimed_on(hash, day) }
   }
 
-  prove if archive.is_pack_hidden(listed.pack) {
+  prove if archive.hides_pack(listed.pack) {
     any hash: Hash {
       before.holds(listed.pack, hash) and before.is_claimed_on(hash, day)
     }

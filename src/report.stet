@@ -48,7 +48,7 @@ pub fn Report.of(archive: Archive) -> Report {
   }
 
   claim every pack: Pack {
-    result.hidden_packs.any(hidden => hidden.pack == pack) == archive.is_pack_hidden(pack)
+    result.hidden_packs.any(hidden => hidden.pack == pack) == archive.hides_pack(pack)
   }
 
   // No pack is offered for download with a file that anyone has an open claim against.
@@ -98,7 +98,7 @@ pub fn Report.of(archive: Archive) -> Report {
 }
 
 spec fn is_offered(archive: Archive, pack: Pack) -> Bool {
-  archive.packs.has(pack) and not archive.is_pack_hidden(pack) and not archive.is_pack_empty(pack)
+  archive.packs.has(pack) and not archive.hides_pack(pack) and not archive.is_pack_empty(pack)
 }
 
 spec fn is_file_forecast(archive: Archive, hash: Hash, return_day: Date?) -> Bool {
@@ -235,10 +235,11 @@ fn open_claims(archive: Archive, hash: Hash) -> List<OpenClaim> {
 
 // Here and below, `files` holds the hidden files.
 fn holds_any(archive: Archive, pack: Pack, files: Map<Hash, Visibility>) -> Bool {
-  claim if visibility.are_hidden_files(archive, files) { result == archive.is_pack_hidden(pack) }
+  claim if visibility.are_hidden_files(archive, files) { result == archive.hides_pack(pack) }
 
-  archive.packs.get(pack) is some(contents)
-    and contents.stays.any(stay => stay.stands() and files.has(stay.hash))
+  contents = archive.packs.get(pack) else return false
+  proof contents.each_stands()
+  contents.stays.any(stay => stay.stands() and files.has(stay.hash))
 }
 
 fn shown_packs(archive: Archive, files: Map<Hash, Visibility>) -> List<Pack> {
@@ -255,7 +256,7 @@ fn hidden_packs(archive: Archive, files: Map<Hash, Visibility>) -> List<HiddenPa
 
   claim every pack: Pack {
     result.any(hidden => hidden.pack == pack)
-      == (archive.packs.has(pack) and archive.is_pack_hidden(pack))
+      == (archive.packs.has(pack) and archive.hides_pack(pack))
   }
 
   claim every hidden in result { is_pack_forecast(archive, hidden.pack, hidden.return_day) }
@@ -263,14 +264,14 @@ fn hidden_packs(archive: Archive, files: Map<Hash, Visibility>) -> List<HiddenPa
 
   packs = archive.packs.keys().filter(pack => holds_any(archive, pack, files))
   prove every pack: Pack {
-    packs.has(pack) == (archive.packs.has(pack) and archive.is_pack_hidden(pack))
+    packs.has(pack) == (archive.packs.has(pack) and archive.hides_pack(pack))
   }
 
   packs.map(pack => hidden_pack(archive, pack, files))
 }
 
 fn hidden_pack(archive: Archive, pack: Pack, files: Map<Hash, Visibility>) -> HiddenPack {
-  proved require visibility.are_hidden_files(archive, files) and archive.is_pack_hidden(pack)
+  proved require visibility.are_hidden_files(archive, files) and archive.hides_pack(pack)
 
   claim result.pack == pack and gives_hidden_files(archive, result)
   claim is_pack_forecast(archive, pack, result.return_day)

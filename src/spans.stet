@@ -18,7 +18,18 @@ pub fn without_overlaps(spans: [Span]) -> List<Span> {
 
   in_order = spans.sorted_by(span => span.start)
   var apart = List<Span>(), reached = Map<Uploader, Size>()
-  for span in in_order {
+  for at, span in in_order {
+    invariant every who: Uploader, number: Int {
+      covers(apart, who, number) == covers(in_order[..at], who, number)
+    }
+
+    // No later span starts early enough to find a gap in what has been reached.
+    invariant every who: Uploader, number: Int {
+      if at < in_order.size and in_order[at].start <= number < (reached.get(who) else 0) {
+        covers(apart, who, number)
+      }
+    }
+
     start = max(span.start, reached.get(span.uploader) else 0)
     if start < span.end {
       apart.push(Span { ..span, start })

@@ -2,7 +2,7 @@
 // stored, so a withdrawal has nothing to undo.
 import time { Date }
 import ./archive { Archive }
-import ./names { Hash, NoticeId, Uploader }
+import ./names { Hash, NoticeId, Pack, Uploader }
 import ./policy { Policy }
 import ./repeats { Repeats }
 import ./spans { Span }
@@ -62,11 +62,24 @@ pub fn by_uploader(archive: Archive) -> Map<Uploader, Set<NoticeId>> {
   }
 
   var strikes = for_later_uploads(archive)
-  for hash, stays in spans_of_claimed_files(archive) {
+  spec later = strikes
+  by_file = spans_of_claimed_files(archive)
+  for hash, stays in by_file {
+    invariant every who: Uploader, id: NoticeId {
+      lists(strikes, who, id)
+        == (lists(later, who, id) or any seen: Hash {
+          not _rest.has(seen) and is_struck_at_notice(archive, who, id, seen)
+        })
+    }
+
     add_for_standing_uploads(edit strikes, archive, hash, stays)
   }
 
   strikes
+}
+
+spec fn is_struck_at_notice(archive: Archive, who: Uploader, id: NoticeId, hash: Hash) -> Bool {
+  is_striking(archive, id, hash) and archive.stood_at(who, id, hash)
 }
 
 // Returns the strikes for uploads that were made while a claim was open.
@@ -114,14 +127,58 @@ spec fn is_struck_later(archive: Archive, who: Uploader, id: NoticeId, hash: Has
   is_striking(archive, id, hash) and archive.came_while_open(who, id, hash)
 }
 
+spec fn has_span(by_file: Map<Hash, List<Span>>, who: Uploader, hash: Hash, number: Int) -> Bool {
+  by_file.get(hash) is some(listed) and spans.covers(listed, who, number)
+}
+
+spec fn is_claimed_at(archive: Archive, hash: Hash, number: Int) -> Bool {
+  archive.claims.has(hash) and number < archive.notices.size
+}
+
 fn spans_of_claimed_files(archive: Archive) -> Map<Hash, List<Span>> {
+  claim every hash: Hash {
+    if result.has(hash) { archive.claims.has(hash) }
+  }
+
+  claim every who: Uploader, hash: Hash, number: Int {
+    if is_claimed_at(archive, hash, number) {
+      has_span(result, who, hash, number)
+        == any pack: Pack { archive.stood_in(who, pack, hash, number) }
+    }
+  }
+
   var by_file = Map<Hash, List<Span>>()
   for _, contents in archive.packs {
-    for stay in contents.stays {
+    invariant every hash: Hash {
+      if by_file.has(hash) { archive.claims.has(hash) }
+    }
+
+    invariant every who: Uploader, hash: Hash, number: Int {
+      if is_claimed_at(archive, hash, number) {
+        has_span(by_file, who, hash, number) == any pack: Pack {
+          not _rest.has(pack) and archive.stood_in(who, pack, hash, number)
+        }
+      }
+    }
+
+    spec before_pack = by_file
+    for at, stay in contents.stays {
+      invariant every hash: Hash {
+        if by_file.has(hash) { archive.claims.has(hash) }
+      }
+
+      invariant every who: Uploader, hash: Hash, number: Int {
+        if is_claimed_at(archive, hash, number) {
+          has_span(by_file, who, hash, number)
+            == (has_span(before_pack, who, hash, number)
+              or contents.stays[..at].any(seen => seen.stood_at(who, hash, number)))
+        }
+      }
+
       if not archive.claims.has(stay.hash) { continue }
       end = stay.until else archive.notices.size
-      by_file.get_or_insert(stay.hash, [])
-        .push(Span { uploader: stay.uploader, start: stay.since, end })
+      span = Span { uploader: stay.uploader, start: stay.since, end }
+      by_file.get_or_insert(stay.hash, []).push(span)
     }
   }
 
@@ -135,16 +192,56 @@ fn add_for_standing_uploads(
   hash: Hash,
   stays: [Span],
 ) {
+  claim every who: Uploader, id: NoticeId {
+    lists(strikes, who, id)
+      == (lists(old strikes, who, id) or is_spanned(archive, hash, stays, who, id))
+  }
+
   numbers = striking_notices(archive, hash)
-  for span in spans.without_overlaps(stays) {
-    for number in between(numbers, span.start, span.end) {
+  apart = spans.without_overlaps(stays)
+  for at, span in apart {
+    invariant every who: Uploader, id: NoticeId {
+      lists(strikes, who, id)
+        == (lists(old strikes, who, id) or is_spanned(archive, hash, apart[..at], who, id))
+    }
+
+    spec before_span = strikes
+    spanned = between(numbers, span.start, span.end)
+    for done, number in spanned {
+      invariant every who: Uploader, id: NoticeId {
+        lists(strikes, who, id)
+          == (lists(before_span, who, id)
+            or (who == span.uploader
+              and archive.notices.position(id) is some(seen)
+              and spanned[..done].has(seen)))
+      }
+
       strikes.get_or_insert(span.uploader, Set()).add(archive.notices.key_at(number))
     }
   }
 }
 
+spec fn is_spanned(
+  archive: Archive,
+  hash: Hash,
+  stays: [Span],
+  who: Uploader,
+  id: NoticeId,
+) -> Bool {
+  is_striking(archive, id, hash)
+    and archive.notices.position(id) is some(number)
+    and spans.covers(stays, who, number)
+}
+
 // Returns the numbers of the notices whose claims on a file give strikes, in order.
 fn striking_notices(archive: Archive, hash: Hash) -> List<Int> {
+  claim result.is_sorted()
+  claim every id: NoticeId {
+    if archive.notices.position(id) is some(number) {
+      result.has(number) == is_striking(archive, id, hash)
+    }
+  }
+
   numbers = archive.claims[hash].filter_map((notice, stage) => {
     if not gives_strikes(archive.policy, stage, archive.today) { return none }
     archive.notices.position(notice) else panic("a claim has a notice")
@@ -154,6 +251,12 @@ fn striking_notices(archive: Archive, hash: Hash) -> List<Int> {
 }
 
 fn between(numbers: [Int], start: Int, end: Int) -> [Int] {
+  proved require numbers.is_sorted()
+
+  claim every number: Int {
+    result.has(number) == (numbers.has(number) and start <= number < end)
+  }
+
   from_start = numbers[numbers.partition_point(number => number < start)..]
   from_start[..from_start.partition_point(number => number < end)]
 }
