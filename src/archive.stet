@@ -389,7 +389,11 @@ fn Archive.add_upload(edit self, upload: Upload, date: Date) {
   spec event = Event { date, action: :upload(upload) }
 
   claim if fails { identical(self, old self) }
-  claim if succeeds { @holds(upload.pack, upload.hash) }
+  claim succeeds == event.action.has_hashes_of(old @hash_digits)
+  claim if succeeds {
+    @holds(upload.pack, upload.hash) and @has_uploaded(upload.uploader, upload.hash)
+  }
+
   claim if succeeds { moves_files(old self, event, self) }
   claim if succeeds { judges(old self, event, self) }
 

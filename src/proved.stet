@@ -122,6 +122,14 @@ pub fn strike_stays(
   }
 
   final = Report.of(archive)
+
+  // This spares the next step a long search.
+  prove every file in final.hidden_files {
+    every open in file.claims {
+      archive.stage(open.notice, file.hash) == open.stage and open.stage.is_open(day)
+    }
+  }
+
   prove if lists_claim(final, id, hash) { archive.is_open(id, hash, day) }
   prove archive.first_upload(uploader, hash) is not none
   final
