@@ -1,8 +1,9 @@
 # Takedowns and Counter Notices
 
 A library, and a small command, that replays a fan archive's uploads, copyright notices, counter
-notices, withdrawals and court filings. It lists what is hidden, why, when it may return, and each
-uploader's standing. NOTES.md has the decisions that the brief left open.
+notices, withdrawals and court filings, and the files that people take out of packs. It lists what
+is hidden, why, when it may return, and each uploader's standing. NOTES.md has the decisions that
+the brief left open.
 
     stet build
     tmp/main example/policy.json example/history.jsonl --on 2026-03-10
@@ -34,33 +35,50 @@ an option is wrong, or a file can't be read or the report written.
 
 Each line is a JSON object with a `date` and a `type`, in order of date. A file is known by the hash
 of its contents, in hexadecimal of either case. A *claim* is one notice's complaint about one file.
-A file is hidden while any claim against it is open, and a pack while any of its files is hidden.
+A file is hidden while any claim against it is open, and a pack while it holds a hidden file.
 
 | `type` | Fields | Effect |
 |-|-|-|
 | `upload` | `uploader`, `pack`, `name`, `hash` | Puts a file in a pack. |
-| `notice` | `id`, `claimant`, `files` | Opens a claim against each hash in `files`, and gives each of their uploaders one strike. |
+| `notice` | `id`, `claimant`, `files` | Opens a claim against each hash in `files`, and gives their uploaders one strike each, as "Strikes" says. |
 | `counter_notice` | `notice`, `uploader`, `files` | Starts the wait on unanswered claims, if the sender uploaded the file. |
 | `withdrawal` | `notice`, `claimant`, `files`? | Ends claims for good, if the sender is the claimant. A strike goes once all of the notice's claims that earned it are withdrawn. |
 | `suit` | `notice`, `files`? | Stops the wait, and holds claims open until a dismissal or a withdrawal. |
 | `judgment` | `notice`, `files`? | The same, for a ruling in the claimant's favor. |
 | `dismissal` | `notice`, `files`? | Ends claims that are in court or upheld. |
+| `removal` | `uploader`, `pack`, `hash`?, `name`? | Takes the sender's matching uploads out of a pack, or everyone's if the sender owns it. |
+| `staff_removal` | `pack`, `hash`?, `name`? | Takes everyone's matching uploads out of a pack. |
 
 Leaving out `files`? means all of the notice's files. A reply from the wrong sender, or at the wrong
 stage, is listed in the report as having no effect. It's listed for each file, so the report grows
 as such replies times their files: 2,000 repeated suits on a notice of 2,000 files make a report of
 over 200 MB, and take over 1 GB of memory.
 
-A date out of order, a repeated or unknown notice, a file that its notice didn't name, a hash of
-another length than the history's first, or an unknown field is a mistake, even after the `--on`
-day.
+A date out of order, a repeated or unknown notice, a file that its notice didn't name, a removal
+from a pack that no earlier upload named, a hash of another length than the history's first, or an
+unknown or null field is a mistake, even after the `--on` day.
+
+## Removals
+
+**Rebuild a revised pack's download before you show it.** The report may list a pack as shown as
+soon as a claimed file is taken out, but a download that was built earlier still has that file.
+
+An upload *stands* until a removal takes it out, and a pack holds a file under a name while any
+upload of it there under that name stands. A removal matches the pack's uploads that fit all of the
+`hash` and `name` that it gives, so with neither it matches the whole pack. A pack's owner is its
+first uploader. A removal changes no claim.
+
+A pack that holds nothing is listed only under `Empty packs` (`empty_packs`). A removal that took
+nothing out is listed under `Removals with no effect` (`ignored_removals`), because nothing in the
+pack matches (`nothing_matches`) or only other people's uploads do (`not_theirs`). The report leaves
+out either list when it's empty.
 
 ## Strikes
 
-An upload *counts* under a claim if it came before the notice, or while the claim was open. One made
-while the claim had ended never does, even if a suit or a judgment reopens it. Every upload is
-judged, even a repeat into the same pack under the same name. Each claim is judged alone, so a later
-notice strikes everyone who uploaded the file before it.
+An upload *counts* under a claim if it stood at the notice's line, or came while the claim was open.
+Taking it out afterward changes nothing. One made while the claim had ended never counts, even if a
+suit or a judgment reopens it. Every upload is judged, even a repeat into the same pack under the
+same name. Each claim is judged alone, so a later notice strikes everyone whose upload still stands.
 
 Someone carries a notice's strike if an upload of theirs counts under one of its claims that isn't
 withdrawn. With `restoration_removes_strike`, that claim must also be open on the report's day.
@@ -84,7 +102,9 @@ pub fn replay(take policy: Policy, events: [Event], today: Date) -> Report {
 
 `takedowns.report_on` replays JSON Lines, as the command does. For single answers there are
 `archive.is_file_hidden`, `archive.is_pack_hidden`, `takedowns.file_visibility`,
-`takedowns.pack_visibility` and `takedowns.strikes_by_uploader`. Make a hash with `Hash.read`.
+`takedowns.pack_visibility` and `takedowns.strikes_by_uploader`. An empty pack isn't hidden, so ask
+`archive.is_pack_empty` too. `archive.packs[pack]` has a pack's `owner`, and its `files()` and
+`named_files()` list what it holds now. Make a hash with `Hash.read`.
 src/proved.stet and src/plain_replay.stet are only there for the proofs.
 
 ## What's proved
@@ -99,10 +119,14 @@ don't rule out a panic, or running out of memory.
   first such line. That takes the JSON reader's word for what each line says.
 - `Archive.record` accepts every event but the mistakes listed above, and a counter notice whose
   wait would run past the year 9999. A refused event changes nothing.
-- An upload adds its own pack, file, name and uploader, and nothing else. Nothing removes them, or
-  changes the day of an uploader's first upload of a file. An upload changes no claim.
+- An upload adds its own pack, file, name and uploader, and nothing else. It stands until a removal
+  takes it out, as "Removals" and the table above say. Nothing changes a pack's owner, or the day of
+  an uploader's first upload of a file. An upload changes no claim.
+- Only a pack's owner or the staff can take out another person's upload, and a removal takes nothing
+  out of another pack. It changes no claim, and gives or removes no strike.
 - An upload counts under just the claims on its file that are open at its line, and those of later
-  notices. No reply changes that, except that nothing counts under a withdrawn claim.
+  notices at which it still stands. No reply or removal changes that, except that nothing counts
+  under a withdrawn claim.
 - The hashes in all packs and claims have one length.
 - A notice opens a claim against each of its files, and keeps its claimant. An event changes no
   claim but those that it names, and a reply moves each of those as the table above says.
@@ -120,9 +144,9 @@ don't rule out a panic, or running out of memory.
 **The report**
 
 - Its hidden files are exactly those with an open claim, and its hidden packs exactly those that
-  hold one. Every other pack is listed as shown.
+  hold one. Every other pack is listed as shown, or as empty if it holds nothing.
 - It gives each hidden file's open claims, with their claimants and stages, and its names in every
-  pack. It gives each hidden pack's hidden files. None is missing, and none is made up.
+  pack that holds it. It gives each hidden pack's hidden files. None is missing or made up.
 - If nothing more happens, a file or a pack returns on just the day given, or never if there's none.
 - Each uploader has one standing. It lists exactly the notices that strike them, once each,
   and its status follows from their number and the strike limit. Those notices are the ones that
@@ -131,14 +155,15 @@ don't rule out a panic, or running out of memory.
 **Whatever events come later** (src/proved.stet)
 
 - While a claim is unanswered, before a court or in its wait, later reports hide its file and show
-  no pack that has it, old or new, unless a withdrawal or a dismissal names the claim, or a counter
-  notice does while it's unanswered.
+  no pack that holds it, however often it has left and come back, unless a withdrawal or a dismissal
+  names the claim, or a counter notice does while it's unanswered.
 - A file is back by the day that a report gave, unless a notice, a suit or a judgment comes first.
-  So is a pack, unless it also gets an upload.
-- Whoever uploads a file before a notice names it, or while that claim is open, has the notice's
-  strike in every later report, unless a withdrawal names the claim. If the policy removes strikes,
-  they have it in every such report that lists the claim as open.
-- Nobody else has a strike, so uploads made while a claim had ended never earn one.
+  So is a pack, unless it also gets an upload. If a removal has emptied it, it's listed as empty.
+- Whoever has an upload of a file standing when a notice names it, or uploads it while that claim is
+  open, has the notice's strike in every later report, unless a withdrawal names the claim. If the
+  policy removes strikes, they have it in every such report that lists the claim as open.
+- Nobody else has a strike, so uploads that were taken out before a notice, or made while its claim
+  had ended, never earn one from it.
 - The claimant can always withdraw a whole notice, given a date in order, and no later report has a
   strike from it.
 
@@ -146,7 +171,7 @@ don't rule out a panic, or running out of memory.
 
 - Reading a line or the policy from JSON, including that a hash means the same in either case, and
   the wording of mistakes.
-- Which replies are listed as having no effect, and why.
+- Which replies and removals are listed as having no effect, and why.
 - The order of the report's lists, and that they repeat no file, pack, claim or copy.
 - That the functions in takedowns.stet pass their calls on to the proved ones.
 - Printing the report as text or JSON, and the command's options and exit codes.
@@ -157,7 +182,8 @@ random histories whose claims end and reopen often. They also run a history of 1
 (40 MB), which takes under a second and about 250 MB, and check that a file with 80,000 uploads and
 as many notices isn't much slower than its size calls for, even if its claims reopen. A strike is
 found again for each reopening in which it's earned again, so 1,000 claims that each reopen 80 times
-for the same 1,000 uploaders take about three seconds.
+for the same 1,000 uploaders take about three seconds. Taking 80,000 files out of one pack, one at a
+time, takes about as long as uploading them, whether by hash or by name.
 
 ## What's checked at run time
 
