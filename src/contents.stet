@@ -152,7 +152,6 @@ fn Contents.finds(edit self, filter: Filter) -> Bool {
   claim @owner == old @owner and @stays == old @stays
   claim result == @has_match(filter)
 
-  proof @each_stands()
   @index.find(@stays, filter) is not none
 }
 
@@ -167,7 +166,6 @@ fn Contents.take_out(edit self, filter: Filter, notice_count: Size) {
   }
 
   while @index.find(@stays, filter) is some(at) {
-    invariant @index.describes(@stays) and @stays.size == (old @stays).size
     invariant every seen, was in old @stays {
       @stays[seen] == was
         or (was.stands()

@@ -123,15 +123,13 @@ pub fn strike_stays(
 
   final = Report.of(archive)
 
-  // This spares the next step a long search.
+  // This spares the claim a long search for what `lists_claim` implies.
   prove every file in final.hidden_files {
     every open in file.claims {
       archive.stage(open.notice, file.hash) == open.stage and open.stage.is_open(day)
     }
   }
 
-  prove if lists_claim(final, id, hash) { archive.is_open(id, hash, day) }
-  prove archive.first_upload(uploader, hash) is not none
   final
 }
 
