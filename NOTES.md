@@ -2,7 +2,13 @@
 
 ## Open questions for the owner
 
-None.
+1. **May someone who doesn't own a pack replace other people's uploads in it?** The ticket on
+   replacing says that "the uploads standing there under that name are taken out", whoever sent
+   them. But anyone may add to a pack, so anyone could then take out anybody's file, against rule 9.
+   Rule 9 is kept: the owner's replacement takes out everyone's uploads under the name, and anyone
+   else's takes out only their own. Their new upload stands beside the rest, and the report doesn't
+   remark on it. So if another person's old file is claimed, the pack stays hidden until that
+   person, the owner or the staff take it out.
 
 ## Rules that must always hold
 
@@ -23,6 +29,9 @@ None.
 10. Taking a file out never ends or shortens a claim, or removes a strike already earned.
 11. No pack is shown while it holds a file with an open claim, under any name, however often that
     file has left and come back.
+12. Replacing a file never ends or shortens a claim, or removes a strike already earned.
+13. A replacement takes out nothing under another name or in another pack, and the new upload always
+    stands afterward.
 
 ## Other rules
 
@@ -53,13 +62,17 @@ None.
 - An empty pack is listed only as empty. The library's single answers say that it isn't hidden.
 - A reply with no effect is listed for each file, with its own reason.
 - Without `--on`, a day begins at midnight in UTC.
-- Only a removal takes a file out of a pack. A new file under an old name is added beside the old
-  file, and a removal by that name alone matches both.
+- Only a removal or a replacement takes a file out of a pack. Without `"replace": true`, a new file
+  under an old name is added beside the old file, and a removal by that name alone matches both.
+- A replacement takes out what its sender's removal by that name would, and is then an ordinary
+  upload, even of the same hash. It's never listed as a removal with no effect.
+- A new version comes last among its pack's files, unless the pack has had that file before. It
+  doesn't take the old version's place in the order.
 - A suspended uploader's uploads and counter notices still count. Suspension is only reported, and
   is lifted when the strikes fall below the limit.
 - The names of notices, packs, uploaders and claimants can't be blank, and are compared exactly, so
-  `Ann` and `ann` have separate strikes. A removal compares a file's name exactly too, and an empty
-  `name` matches only an empty name.
+  `Ann` and `ann` have separate strikes. A removal or a replacement compares a file's name exactly
+  too, and an empty `name` matches only an empty name.
 - A file or a pack that the history never mentions isn't hidden.
 - A counter notice whose wait would run past the year 9999 is a mistake in the history.
 - The text report prints control characters in names as U+FFFD. The JSON report keeps them.
