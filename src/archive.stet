@@ -420,6 +420,10 @@ fn Archive.add_to_pack(edit self, upload: Upload) {
   }
 
   edit contents = @packs.get_or_insert_by(upload.pack, () => Contents(upload.uploader))
+  if upload.replace {
+    _ = contents.remove(upload.uploader, none, upload.name, @notices.size)
+  }
+
   contents.add(upload.uploader, upload.hash, upload.name, @notices.size)
 }
 

@@ -1,6 +1,6 @@
 import ./samples {
-  counter, day, dismissal, judgment, march, notice, removal, replayed, staff_removal, suit, upload,
-  withdrawal,
+  counter, day, dismissal, judgment, march, notice, removal, replacement, replayed, staff_removal,
+  suit, upload, withdrawal,
 }
 
 test "a notice hides the file in every pack that has it, and nothing else" {
@@ -147,4 +147,18 @@ test "a removal from an unknown pack, or by a hash of another length, changes no
     each(removal(2, "ann", "art", "a"), staff_removal(2, "art", "aaa"))
   ) fails :wrong_hash_length(_, 2)
   expect archive == noticed_then([])
+}
+
+test "a replacement brings the pack back at once, and leaves the claims as they were" {
+  var archive = noticed_then([replacement(2, "ann", "art", "cc")])
+  expect not archive.is_pack_hidden("art") and archive.claims == noticed_then([]).claims
+  archive.record(replacement(3, "ann", "art", "aa"))
+  expect archive.is_pack_hidden("art")
+}
+
+test "a replacement that is refused takes nothing out" {
+  var archive = noticed_then([suit(2, "N1")])
+  expect archive.record(replacement(2, "ann", "art", "c")) fails :wrong_hash_length(_, 2)
+  expect archive.record(replacement(1, "ann", "art", "cc")) fails :out_of_order(_, _)
+  expect archive == noticed_then([suit(2, "N1")])
 }

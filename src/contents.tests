@@ -1,4 +1,4 @@
-import ./samples { removal, replayed, staff_removal, upload }
+import ./samples { removal, replacement, replayed, staff_removal, upload }
 import ./events { Event }
 
 test "a pack belongs to its first uploader, and lists what it holds once, oldest first" {
@@ -60,4 +60,17 @@ test "an emptied pack keeps its owner, and its files keep their places when they
   expect art_after(refilled) == "aa/x aa/y bb/x"
   expect art_after(refilled + [removal(3, "cat", "art")]) == "aa/x aa/y"
   expect art_after(refilled + [removal(3, "ann", "art")]) == ""
+}
+
+test "the owner replaces everyone's uploads under just that name" {
+  expect art_after([replacement(2, "ann", "art", "cc", "x")]) == "aa/y cc/x"
+  expect art_after([replacement(2, "ann", "art", "aa", "x")]) == "aa/x aa/y"
+  for name in ["X", "x ", ""] {
+    expect art_after([replacement(2, "ann", "art", "cc", name)]) == "aa/x aa/y bb/x cc/{name}"
+  }
+}
+
+test "anyone else replaces only their own, and their new upload stands beside the rest" {
+  expect art_after([replacement(2, "bob", "art", "cc", "x")]) == "aa/x aa/y cc/x"
+  expect art_after([replacement(2, each("cat", "Ann"), "art", "cc", "x")]) == "aa/x aa/y bb/x cc/x"
 }

@@ -21,8 +21,11 @@ pub Action is Json { tag = :member("type") }
 // A file may be listed twice, as when a complaint gives two links to it. It counts once.
 pub type Hashes = List<Hash> where not it.is_empty(), "must name a file"
 
-// Puts one file in one pack. The first upload to a pack creates it.
-pub data Upload { uploader: Uploader, pack: Pack, name: Text, hash: Hash }
+// Puts one file in one pack. The first upload to a pack creates it. With `replace`, it first takes
+// out what its sender's removal by that name would.
+pub data Upload { uploader: Uploader, pack: Pack, name: Text, hash: Hash, replace: Bool = false }
+
+Upload is Json { omits_defaults = true }
 
 // Opens a separate claim against each of its files.
 pub data Notice { id: NoticeId, claimant: Claimant, files: Hashes }

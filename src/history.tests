@@ -1,6 +1,6 @@
 import ./samples {
-  counter, dismissal, judgment, march, notice, removal, replayed, staff_removal, suit, ten_days,
-  upload, withdrawal,
+  counter, dismissal, judgment, march, notice, removal, replacement, replayed, staff_removal, suit,
+  ten_days, upload, withdrawal,
 }
 
 const uploaded =
@@ -51,6 +51,28 @@ test "a slip in a removal never empties the pack, or passes for the staff's" {
   expect read_back(`"type":"removal","pack":"art"`) fails json.Error { .. }
   expect read_back(`"type":"removal","uploader":null,"pack":"art"`) fails json.Error { .. }
   expect read_back(`"type":"staff_removal","uploader":"ann","pack":"art"`) fails json.Error { .. }
+}
+
+test "only an upload may have replace, which is true or false" {
+  sent = `"type":"upload","uploader":"ann","pack":"art","name":"file","hash":"aa","replace":`
+  expect read_back(sent + "true") == replacement(3, "ann", "art", "aa")
+  expect read_back(sent + "false") == upload(3, "ann", "art", "aa")
+  for value in ["null", "1", "0", `"true"`, `""`, "[]", "\{}", `false,"replace":true`] {
+    expect read_back(sent + value) fails json.Error { .. }
+  }
+
+  other = each(
+    `"type":"notice","id":"N1","claimant":"Studio","files":["aa"]`,
+    `"type":"counter_notice","notice":"N1","uploader":"ann","files":["aa"]`,
+    `"type":"withdrawal","notice":"N1","claimant":"Studio"`,
+    `"type":"suit","notice":"N1"`,
+    `"type":"judgment","notice":"N1"`,
+    `"type":"dismissal","notice":"N1"`,
+    `"type":"removal","uploader":"ann","pack":"art"`,
+    `"type":"staff_removal","pack":"art"`,
+  )
+  _ = read_back(other)
+  expect read_back(other + `,"replace":` + each("true", "false", "null")) fails json.Error { .. }
 }
 
 test "a report covers its own day, and none after it" {

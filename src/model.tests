@@ -9,7 +9,8 @@ import ./names { Claimant, Hash, NoticeId, Pack, Uploader }
 import ./policy { Policy }
 import ./report { FileCopy, OpenClaim, Report }
 import ./samples {
-  counter, dismissal, judgment, march, notice, removal, staff_removal, suit, upload, withdrawal,
+  counter, dismissal, judgment, march, notice, removal, replacement, staff_removal, suit, upload,
+  withdrawal,
 }
 import ./stages { Reply, Stage }
 
@@ -114,11 +115,21 @@ fn pick<T: Copy>(edit rng: random.Rng, choices: [T]) -> T { choices[rng.below(ch
 fn add_upload(edit rng: random.Rng, edit model: Model) -> Event {
   (uploader, pack, hash) = (pick(edit rng, people), pick(edit rng, packs), pick(edit rng, hashes))
   name = pick(edit rng, file_names)
+  replaces = rng.below(3) == 0
+  if replaces {
+    owner = model.uploads.first_where(each => each.pack == pack)?.uploader else uploader
+    for edit each in model.uploads {
+      if each.pack != pack or each.name != name { continue }
+      if uploader == owner or uploader == each.uploader { each.stands = false }
+    }
+  }
+
   model.uploads.push(ModelUpload { uploader, pack, hash, name })
   for edit each in model.claims {
     if each.hash == hash and each.hides() { each.struck.add(uploader) }
   }
 
+  if replaces { return replacement(model.day, uploader, pack, hash, name) }
   upload(model.day, uploader, pack, hash, name)
 }
 
@@ -332,6 +343,7 @@ fn as_line(event: Event) -> Text {
   members = match event.action {
     :upload(each) => "'type':'upload','uploader':'{each.uploader}','pack':'{each.pack}',"
       + "'name':'{each.name}','hash':'{each.hash}'"
+      + if each.replace { ",'replace':true" } else { "" }
     :notice(each) =>
       "'type':'notice','id':'{each.id}','claimant':'{each.claimant}'{listing(each.files)}"
     :counter_notice(each) => "'type':'counter_notice','notice':'{each.notice}',"

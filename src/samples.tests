@@ -30,6 +30,16 @@ pub fn upload(on: Int, uploader: Uploader, pack: Pack, hash: Hash, name: Str = "
   Event { date: march(on), action: :upload(Upload { uploader, pack, name, hash }) }
 }
 
+pub fn replacement(
+  on: Int,
+  uploader: Uploader,
+  pack: Pack,
+  hash: Hash,
+  name: Str = "file",
+) -> Event {
+  Event { date: march(on), action: :upload(Upload { uploader, pack, name, hash, replace: true }) }
+}
+
 pub fn notice(on: Int, id: NoticeId, files: Str, claimant: Claimant = "Studio") -> Event {
   Event { date: march(on), action: :notice(Notice { id, claimant, files: hashes(files) }) }
 }

@@ -2,8 +2,8 @@ import random
 import ./events { Event }
 import ./names { Pack }
 import ./samples {
-  counter, dismissal, judgment, march, notice, removal, replayed, staff_removal, suit, ten_days,
-  upload, withdrawal,
+  counter, dismissal, judgment, march, notice, removal, replacement, replayed, staff_removal, suit,
+  ten_days, upload, withdrawal,
 }
 
 fn count(archive: Archive, uploader: Uploader) -> Int {
@@ -120,6 +120,18 @@ test "a file that leaves and comes back is judged at each notice, and a later re
     suit(1, "N2"),
   ])
   expect by_uploader(archive)["ann"] == Set.of([NoticeId("N1"), "N3"])
+}
+
+test "a replaced upload keeps a strike that it has earned, and earns none from a later notice" {
+  uploads: List<Event> = [upload(1, "ann", "art", "bb"), upload(1, "bob", "art", "aa")]
+  (replacing, noticed) = (replacement(2, each("ann", "bob"), "art", "cc"), notice(2, "N1", "aa"))
+  expect count(replayed(uploads + [replacing, noticed]), "bob") == 0
+  expect count(replayed(uploads + [noticed, replacing]), "bob") == 1
+
+  // A stranger's replacement leaves Bob's upload standing. The owner's copy of it is her own.
+  expect count(replayed(uploads + [replacement(2, "cat", "art", "cc"), noticed]), "bob") == 1
+  archive = replayed(uploads + [replacement(2, "ann", "art", "aa"), noticed])
+  expect (count(archive, "ann"), count(archive, "bob")) == (1, 0)
 }
 
 fn is_open_now(archive: Archive, id: NoticeId) -> Bool {

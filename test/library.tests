@@ -64,3 +64,18 @@ test "a caller can take files out of a pack" {
     `[{"date":"2026-03-01","uploader":"bob","pack":"art","name":"","reason":"not_theirs"}]}`
   )
 }
+
+test "a caller can replace a file, and one who doesn't writes the same JSON as before" {
+  policy = Policy { waiting_days: 10, counting: :calendar_days, strike_limit: 2 }
+  first = Upload { uploader: "ann", pack: "art", name: "", hash: "aa" }
+  actions: List<takedowns.Action> = [
+    :upload(first),
+    :upload(Upload { ..first, hash: "bb", replace: true }),
+  ]
+  var archive = Archive.new(policy)
+  for action in actions { archive.record(Event { date: march(1), action }) }
+  expect archive.packs["art"].files() == [Hash("bb")]
+  expect json.encode(actions)
+    == `[{"type":"upload","uploader":"ann","pack":"art","name":"","hash":"aa"},`
+      + `{"type":"upload","uploader":"ann","pack":"art","name":"","hash":"bb","replace":true}]`
+}
