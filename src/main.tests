@@ -72,8 +72,17 @@ fn line(day: Str, kind: Str, members: Str) -> Text {
   "\{\"date\":\"2026-{day}\",\"type\":\"{kind}\",{members}}\n"
 }
 
-fn upload_line(day: Str, who: Str, pack: Str, hash: Str = "aa", name: Str = "title.png") -> Text {
+// `replace` is written as JSON, or left out if it's "".
+fn upload_line(
+  day: Str,
+  who: Str,
+  pack: Str,
+  hash: Str = "aa",
+  name: Str = "title.png",
+  replace: Str = "",
+) -> Text {
   members = "'uploader':'{who}','pack':'{pack}','name':'{name}','hash':'{hash}'"
+    + if replace == "" { "" } else { ",'replace':{replace}" }
   line(day, "upload", members.replace("'", `"`))
 }
 
@@ -579,4 +588,210 @@ test "files that come back keep their order in the JSON report" with scenarios {
     + `"name":"f.png","reason":"not_theirs"},{"date":"2026-03-06","pack":"old",`
     + `"reason":"nothing_matches"}]}`
   expect_report(lines, "--on 2026-03-06 --json", expected)
+}
+
+test "a replacement brings back its own pack, and keeps the strike" with scenarios {
+  lines = [
+    upload_line("03-02", "ann", "art", "aa", "title.png"),
+    upload_line("03-02", "ann", "art", "bb", "map.png"),
+    upload_line("03-02", "bob", "mix", "aa", "title.png"),
+    line("03-03", "notice", `"id":"N1","claimant":"Moth","files":["aa"]`),
+    upload_line("03-04", "ann", "art", "cc", "title.png", replace: "true"),
+  ]
+  expected = """
+    As of 2026-03-04
+
+    Hidden files:
+      aa: no return date
+        notice N1 from Moth: unanswered
+        in mix as title.png
+
+    Hidden packs:
+      mix: no return date (holds aa)
+
+    Packs that may be shown:
+      art
+
+    Uploaders:
+      ann: warned, 1 strike (N1)
+      bob: warned, 1 strike (N1)
+
+    Replies with no effect: none
+    """
+  expect_report(lines, "--on 2026-03-04", expected)
+}
+
+test "a replacement takes out every old version, and later notices strike for none of them"
+    with scenarios {
+  lines = [
+    upload_line("03-02", "ann", "fixes", "aa", "wide.ips"),
+    upload_line("03-02", "ann", "fixes", "bb", "wide.ips"),
+    upload_line("03-03", "ann", "fixes", "cc", "wide.ips", replace: "true"),
+    line("03-04", "notice", `"id":"N1","claimant":"Moth","files":["aa","bb"]`),
+    line("03-05", "notice", `"id":"N2","claimant":"Moth","files":["cc"]`),
+  ]
+  expected = """
+    As of 2026-03-05
+
+    Hidden files:
+      aa: no return date
+        notice N1 from Moth: unanswered
+      bb: no return date
+        notice N1 from Moth: unanswered
+      cc: no return date
+        notice N2 from Moth: unanswered
+        in fixes as wide.ips
+
+    Hidden packs:
+      fixes: no return date (holds cc)
+
+    Packs that may be shown: none
+
+    Uploaders:
+      ann: warned, 1 strike (N2)
+
+    Replies with no effect: none
+    """
+  expect_report(lines, "--on 2026-03-05", expected)
+}
+
+test "a copy under another name outlasts a replacement" with scenarios {
+  lines = [
+    upload_line("03-02", "ann", "art", "aa", "title.png"),
+    upload_line("03-02", "ann", "art", "aa", "Title.png"),
+    line("03-03", "notice", `"id":"N1","claimant":"Moth","files":["aa"]`),
+    upload_line("03-04", "ann", "art", "bb", "title.png", replace: "true"),
+  ]
+  expected = `{"date":"2026-03-04","hidden_files":[{"hash":"aa","claims":[{"notice":"N1",`
+    + `"claimant":"Moth","stage":"noticed"}],"copies":[{"pack":"art",`
+    + `"name":"Title.png"}]}],"hidden_packs":[{"pack":"art","hidden_files":["aa"]}],`
+    + `"shown_packs":[],"uploaders":[{"uploader":"ann","status":"warned",`
+    + `"strikes":["N1"]}],"ignored_replies":[]}`
+  expect_report(lines, "--on 2026-03-04 --json", expected)
+}
+
+test "a replacement by a claimed file, even the same one, is an ordinary upload" with scenarios {
+  lines = [
+    upload_line("03-02", "ann", "art", "aa", "title.png"),
+    upload_line("03-02", "ann", "art", "bb", "map.png"),
+    line("03-03", "notice", `"id":"N1","claimant":"Moth","files":["cc","bb"]`),
+    line("03-04", "counter_notice", `"notice":"N1","uploader":"ann","files":["bb"]`),
+    upload_line("03-05", "cat", "tunes", "dd", "theme.ogg"),
+    upload_line("03-05", "cat", "tunes", "CC", "theme.ogg", replace: "true"),
+    upload_line("03-06", "ann", "art", "bb", "map.png", replace: "true"),
+  ]
+  expected = """
+    As of 2026-03-06
+
+    Hidden files:
+      cc: no return date
+        notice N1 from Moth: unanswered
+        in tunes as theme.ogg
+      bb: returns on 2026-03-19
+        notice N1 from Moth: countered, to end on 2026-03-19
+        in art as map.png
+
+    Hidden packs:
+      art: returns on 2026-03-19 (holds bb)
+      tunes: no return date (holds cc)
+
+    Packs that may be shown: none
+
+    Uploaders:
+      ann: warned, 1 strike (N1)
+      cat: warned, 1 strike (N1)
+
+    Replies with no effect: none
+    """
+  expect_report(lines, "--on 2026-03-06", expected)
+}
+
+test "replacing nothing is a plain upload, and so is a replace of false" with scenarios {
+  lines = [
+    upload_line("03-02", "ann", "art", "aa", "title.png", replace: "true"),
+    upload_line("03-02", "ann", "art", "bb", "map.png", replace: "true"),
+    upload_line("03-03", "ann", "art", "cc", "title.png", replace: "false"),
+    upload_line("03-03", "ann", "art", "dd", "map.png", replace: "true"),
+    upload_line("03-04", "ann", "art", "bb", "map.png", replace: "true"),
+    line("03-05", "notice", `"id":"N1","claimant":"Moth","files":["dd","cc","bb","aa"]`),
+  ]
+  expected = """
+    As of 2026-03-05
+
+    Hidden files:
+      dd: no return date
+        notice N1 from Moth: unanswered
+      cc: no return date
+        notice N1 from Moth: unanswered
+        in art as title.png
+      bb: no return date
+        notice N1 from Moth: unanswered
+        in art as map.png
+      aa: no return date
+        notice N1 from Moth: unanswered
+        in art as title.png
+
+    Hidden packs:
+      art: no return date (holds aa, bb, cc)
+
+    Packs that may be shown: none
+
+    Uploaders:
+      ann: warned, 1 strike (N1)
+
+    Replies with no effect: none
+    """
+  expect_report(lines, "--on 2026-03-05", expected)
+}
+
+test "someone who replaces their file in another's pack can still counter" with scenarios {
+  lines = [
+    upload_line("03-02", "ann", "art", "aa", "title.png"),
+    upload_line("03-02", "bob", "art", "bb", "font.ttf"),
+    line("03-03", "notice", `"id":"N1","claimant":"Moth","files":["bb"]`),
+    upload_line("03-04", "bob", "art", "cc", "font.ttf", replace: "true"),
+    line("03-05", "counter_notice", `"notice":"N1","uploader":"bob","files":["bb"]`),
+  ]
+  expected = """
+    As of 2026-03-05
+
+    Hidden files:
+      bb: returns on 2026-03-20
+        notice N1 from Moth: countered, to end on 2026-03-20
+
+    Hidden packs: none
+
+    Packs that may be shown:
+      art
+
+    Uploaders:
+      ann: clear
+      bob: warned, 1 strike (N1)
+
+    Replies with no effect: none
+    """
+  expect_report(lines, "--on 2026-03-05", expected)
+}
+
+test "a replace of null is a mistake, even after the report's day" with scenarios {
+  lines = [
+    upload_line("03-02", "ann", "art", "aa", "title.png"),
+    upload_line("03-05", "ann", "art", "bb", "title.png", replace: "null"),
+  ]
+  with_example(() => {
+    expect run_command("policy --on 2026-03-04", input: lines.join(""))
+      == refusal(1, `history: line 2: "replace": is null`)
+  })
+}
+
+test "a removal can't have replace" with scenarios {
+  lines = [
+    upload_line("03-02", "ann", "art", "aa", "title.png"),
+    upload_line("03-02", "ann", "art", "bb", "map.png"),
+    line("03-03", "removal", `"uploader":"ann","pack":"art","name":"title.png","replace":true`),
+  ]
+  with_example(() => {
+    expect run_command("policy --on 2026-03-04", input: lines.join(""))
+      == refusal(1, `history: line 3: the name at column 88 isn't allowed here`)
+  })
 }
