@@ -1,6 +1,7 @@
 #!/usr/bin/env python3
 # Taking 80,000 files out of one pack mustn't cost its uploads times its removals, however they're
-# named, and whoever asks. So each history is timed against one with as many lines, all uploads.
+# named, and whoever asks. Nor must replacing them. So each history is timed against one with as many
+# lines, all plain uploads.
 import json
 import os
 import subprocess
@@ -47,6 +48,19 @@ def cases():
 
     visits = [each for n in EACH for each in (upload(0, uploader=f"fan{n}"), removal(f"fan{n}"))]
     yield "notices after many visits", visits + [upload(0)] + [notice(n) for n in EACH], 0, COUNT
+
+    # Only the first version is noticed, so there's a strike unless that has been replaced.
+    def versions(sender):
+        return [upload(n, uploader=sender(n), name="x", replace=True) for n in EACH]
+
+    yield "the owner replaces one name", versions(lambda n: "ann") + [notice(0)], 0, 0
+    yield "its uploader replaces it", versions(lambda n: "bob") + [notice(0)], 0, 0
+    strangers = versions(lambda n: f"fan{n}")
+    yield "strangers can't replace each other's", strangers + [notice(0)], 0, 1
+    yield "but the owner can", strangers + versions(lambda n: "ann") + [notice(0)], 0, 0
+
+    between = [each for n in EACH for each in (upload(0, replace=True), notice(n))]
+    yield "the same file replaced between notices", between, 0, COUNT
 
 
 def run(events):
