@@ -157,26 +157,16 @@ pub fn Archive.record(edit self, event: Event) fails Mistake {
   claim if event.action is not :notice(_) { identical(@notices, old @notices) }
 
   // Only an upload makes a pack, and its sender owns it for good.
-  claim if succeeds {
-    every pack: Pack {
-      @owner(pack) == ((old self).owner(pack) else event.action.adds_to(pack))
-    }
-  }
+  claim if succeeds { keeps_owners(old self, event, self) }
 
-  // An upload stands from its line until a removal takes it out, and nothing else stands.
+  // An upload stands from its line until a removal or a replacement takes it out, and nothing else
+  // stands.
   claim if succeeds { moves_files(old self, event, self) }
 
   // An upload makes just its sender an uploader of just its file, and keeps the day of their first
   // upload.
   claim if succeeds and event.action is :upload(upload) {
-    every uploader: Uploader, hash: Hash {
-      @first_upload(uploader, hash)
-        == if uploader == upload.uploader and hash == upload.hash {
-          some((old self).first_upload(uploader, hash) else event.date)
-        } else {
-          (old self).first_upload(uploader, hash)
-        }
-    }
+    adds_uploader(old self, upload, event.date, self)
   }
 
   // An upload counts under a claim if it stood at the notice, or came while the claim was open.
@@ -307,6 +297,25 @@ spec fn Archive.is_mistake_in(self, event: Event, mistake: Mistake) -> Bool {
   }
 }
 
+// Says whether each pack has the owner that it had, or else the sender of the upload that made it.
+spec fn keeps_owners(before: Archive, event: Event, after: Archive) -> Bool {
+  every pack: Pack {
+    after.owner(pack) == (before.owner(pack) else event.action.adds_to(pack))
+  }
+}
+
+// Says whether the only new first upload is this one, if its sender had none of its file.
+spec fn adds_uploader(before: Archive, upload: Upload, date: Date, after: Archive) -> Bool {
+  every uploader: Uploader, hash: Hash {
+    after.first_upload(uploader, hash)
+      == if uploader == upload.uploader and hash == upload.hash {
+        some(before.first_upload(uploader, hash) else date)
+      } else {
+        before.first_upload(uploader, hash)
+      }
+  }
+}
+
 // Says whether just the uploads stand that the event made, or that stood and weren't taken out.
 spec fn moves_files(before: Archive, event: Event, after: Archive) -> Bool {
   every who: Uploader, pack: Pack, hash: Hash, name: Text {
@@ -396,6 +405,8 @@ fn Archive.add_upload(edit self, upload: Upload, date: Date) {
 
   claim if succeeds { moves_files(old self, event, self) }
   claim if succeeds { judges(old self, event, self) }
+  claim if succeeds { keeps_owners(old self, event, self) }
+  claim if succeeds { adds_uploader(old self, upload, date, self) }
 
   @hash_digits = @common_length([upload.hash])
   @add_uploader(upload.uploader, upload.hash, date)
@@ -415,8 +426,9 @@ fn Archive.add_to_pack(edit self, upload: Upload) {
 
   claim every who: Uploader, pack: Pack, hash: Hash, name: Text {
     @stands(who, pack, hash, name)
-      == ((old self).stands(who, pack, hash, name)
-        or Action.upload(upload).is_upload_of(who, pack, hash, name))
+      == (Action.upload(upload).is_upload_of(who, pack, hash, name)
+        or ((old self).stands(who, pack, hash, name)
+          and not Action.upload(upload).takes_out((old self).owner(pack), who, pack, hash, name)))
   }
 
   edit contents = @packs.get_or_insert_by(upload.pack, () => Contents(upload.uploader))
@@ -425,6 +437,16 @@ fn Archive.add_to_pack(edit self, upload: Upload) {
   }
 
   contents.add(upload.uploader, upload.hash, upload.name, @notices.size)
+
+  prove every who: Uploader, pack: Pack, hash: Hash, name: Text {
+    if @stands(who, pack, hash, name) and hash != upload.hash {
+      (old self).stands(who, pack, hash, name)
+    }
+  }
+
+  prove every pack: Pack, hash: Hash {
+    if @holds(pack, hash) and hash != upload.hash { (old self).holds(pack, hash) }
+  }
 }
 
 spec fn counts_the_same(before: Archive, after: Archive) -> Bool {

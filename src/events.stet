@@ -117,9 +117,11 @@ pub spec fn Action.removes_from(self) -> Pack? {
   }
 }
 
-// Says whether an event is a removal that matches a pack's uploads of a file under a name.
+// Says whether an event is a removal or a replacement that matches a pack's uploads of a file under
+// a name.
 pub spec fn Action.matches(self, pack: Pack, hash: Hash, name: Text) -> Bool {
   match self {
+    :upload(sent) => sent.replace and sent.pack == pack and sent.name == name
     :removal(sent) =>
       sent.pack == pack and (sent.hash else hash) == hash and (sent.name else name) == name
     :staff_removal(sent) =>
@@ -137,12 +139,11 @@ pub spec fn Action.takes_out(
   hash: Hash,
   name: Text,
 ) -> Bool {
-  @matches(pack, hash, name)
-    and if self is :removal(sent) {
-      sent.uploader == uploader or owner == sent.uploader
-    } else {
-      true
-    }
+  @matches(pack, hash, name) and match self {
+    :upload(sent) => sent.uploader == uploader or owner == sent.uploader
+    :removal(sent) => sent.uploader == uploader or owner == sent.uploader
+    else => true
+  }
 }
 
 pub spec fn covers(files: Hashes?, hash: Hash) -> Bool {

@@ -2,7 +2,7 @@
 // real calls, on any archive and any events that follow. They're here to be proved, and not run.
 import time { Date }
 import ./archive { Archive }
-import ./events { Event }
+import ./events { Event, Upload }
 import ./names { Hash, NoticeId, Pack, Uploader }
 import ./plain_replay { archive_after, owner_in }
 import ./policy { Policy }
@@ -203,13 +203,16 @@ spec fn is_withdrawn(archive: Archive, id: NoticeId) -> Bool {
   every hash: Hash { archive.stage(id, hash) is none | some(:withdrawn(_)) }
 }
 
-// An upload leaves a pack only by a removal from that pack, which its own uploader, the pack's
-// owner or the staff sent.
+// An upload leaves a pack only by a removal from that pack or a replacement in it, which its own
+// uploader, the pack's owner or the staff sent.
 pub fn upload_is_safe(before: Archive, event: Event) -> Archive {
   claim if succeeds {
     every who: Uploader, pack: Pack, hash: Hash, name: Text {
       if before.stands(who, pack, hash, name) and not result.stands(who, pack, hash, name) {
         match event.action {
+          :upload(sent) => sent.replace
+            and sent.pack == pack
+            and (sent.uploader == who or before.owner(pack) == sent.uploader)
           :removal(sent) =>
             sent.pack == pack and (sent.uploader == who or before.owner(pack) == sent.uploader)
           :staff_removal(sent) => sent.pack == pack
@@ -240,6 +243,57 @@ pub fn removal_is_no_reply(before: Archive, event: Event) -> Archive {
 
   var archive = copy before
   archive.record(event)
+  archive
+}
+
+// An upload, even one that replaces a file, changes no claim and removes no strike.
+pub fn replacement_is_no_reply(before: Archive, upload: Upload) -> Archive {
+  claim if succeeds {
+    every id: NoticeId, hash: Hash { result.stage(id, hash) == before.stage(id, hash) }
+  }
+
+  claim if succeeds {
+    every who: Uploader, id: NoticeId, hash: Hash {
+      if strikes.is_struck_over(before, who, id, hash) {
+        strikes.is_struck_over(result, who, id, hash)
+      }
+    }
+  }
+
+  var archive = copy before
+  archive.record(Event { date: before.today, action: :upload(upload) })
+  archive
+}
+
+// A replacement always stands afterward, and changes nothing under another name or in another pack.
+pub fn replacement_keeps_to_its_name(before: Archive, upload: Upload, date: Date) -> Archive {
+  claim if succeeds {
+    result.stands(upload.uploader, upload.pack, upload.hash, upload.name)
+  }
+
+  claim if succeeds {
+    every who: Uploader, pack: Pack, hash: Hash, name: Text {
+      if pack != upload.pack or name != upload.name {
+        result.stands(who, pack, hash, name) == before.stands(who, pack, hash, name)
+      }
+    }
+  }
+
+  // No old version of the sender's is left under that name, nor anyone's if they own the pack.
+  claim if succeeds and upload.replace {
+    every who: Uploader, hash: Hash {
+      if result.stands(who, upload.pack, hash, upload.name) {
+        if who == upload.uploader {
+          hash == upload.hash
+        } else {
+          result.owner(upload.pack) != upload.uploader
+        }
+      }
+    }
+  }
+
+  var archive = copy before
+  archive.record(Event { date, action: :upload(upload) })
   archive
 }
 
