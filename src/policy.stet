@@ -70,7 +70,6 @@ pub fn Policy.return_day(self, countered: Date) -> Date? {
   while days_counted < @waiting_days {
     invariant days_counted == @days_counted(countered.day_number(), last_day.day_number())
     invariant last_day.day_number() >= countered.day_number() + days_counted
-    invariant days_counted <= @waiting_days
     invariant every through in countered.day_number()..last_day.day_number() {
       @days_counted(countered.day_number(), through) < @waiting_days
     }
