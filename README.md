@@ -1,9 +1,9 @@
 # Takedowns and Counter Notices
 
 A library, and a small command, that replays a fan archive's uploads, copyright notices, counter
-notices, withdrawals and court filings, and the files that people take out of packs. It lists what
-is hidden, why, when it may return, and each uploader's standing. NOTES.md has the decisions that
-the brief left open.
+notices, withdrawals and court filings, and the files that people replace or take out of packs. It
+lists what is hidden, why, when it may return, and each uploader's standing. NOTES.md has the
+decisions that the brief left open.
 
     stet build
     tmp/main example/policy.json example/history.jsonl --on 2026-03-10
@@ -39,7 +39,7 @@ A file is hidden while any claim against it is open, and a pack while it holds a
 
 | `type` | Fields | Effect |
 |-|-|-|
-| `upload` | `uploader`, `pack`, `name`, `hash` | Puts a file in a pack. |
+| `upload` | `uploader`, `pack`, `name`, `hash`, `replace`? | Puts a file in a pack. With `"replace": true`, it takes the old version's place, as "Replacing a file" says. |
 | `notice` | `id`, `claimant`, `files` | Opens a claim against each hash in `files`, and gives their uploaders one strike each, as "Strikes" says. |
 | `counter_notice` | `notice`, `uploader`, `files` | Starts the wait on unanswered claims, if the sender uploaded the file. |
 | `withdrawal` | `notice`, `claimant`, `files`? | Ends claims for good, if the sender is the claimant. A strike goes once all of the notice's claims that earned it are withdrawn. |
@@ -55,23 +55,34 @@ as such replies times their files: 2,000 repeated suits on a notice of 2,000 fil
 over 200 MB, and take over 1 GB of memory.
 
 A date out of order, a repeated or unknown notice, a file that its notice didn't name, a removal
-from a pack that no earlier upload named, a hash of another length than the history's first, or an
-unknown or null field is a mistake, even after the `--on` day.
+from a pack that no earlier upload named, a hash of another length than the history's first, a
+`replace` that isn't an upload's `true` or `false`, or an unknown or null field is a mistake, even
+after the `--on` day.
 
 ## Removals
 
 **Rebuild a revised pack's download before you show it.** The report may list a pack as shown as
-soon as a claimed file is taken out, but a download that was built earlier still has that file.
+soon as a claimed file is taken out or replaced, but a download that was built earlier still has that
+file.
 
-An upload *stands* until a removal takes it out, and a pack holds a file under a name while any
-upload of it there under that name stands. A removal matches the pack's uploads that fit all of the
-`hash` and `name` that it gives, so with neither it matches the whole pack. A pack's owner is its
-first uploader. A removal changes no claim.
+An upload *stands* until a removal or a replacement takes it out, and a pack holds a file under a
+name while any upload of it there under that name stands. A removal matches the pack's uploads that
+fit all of the `hash` and `name` that it gives, so with neither it matches the whole pack. A pack's
+owner is its first uploader. A removal changes no claim.
 
 A pack that holds nothing is listed only under `Empty packs` (`empty_packs`). A removal that took
 nothing out is listed under `Removals with no effect` (`ignored_removals`), because nothing in the
 pack matches (`nothing_matches`) or only other people's uploads do (`not_theirs`). The report leaves
 out either list when it's empty.
+
+## Replacing a file
+
+An upload with `"replace": true` first takes out the uploads that stand in its pack under exactly
+its name, and is then an ordinary upload. Copies under other names or in other packs stay. With
+nothing to replace it's a plain upload, and it's never listed as a removal with no effect.
+
+**Only the pack's owner replaces other people's uploads.** As with a removal, anyone else takes out
+just their own. Their new file stands beside the rest, which hide the pack if they're claimed.
 
 ## Strikes
 
@@ -104,7 +115,8 @@ pub fn replay(take policy: Policy, events: [Event], today: Date) -> Report {
 `archive.is_file_hidden`, `archive.is_pack_hidden`, `takedowns.file_visibility`,
 `takedowns.pack_visibility` and `takedowns.strikes_by_uploader`. An empty pack isn't hidden, so ask
 `archive.is_pack_empty` too. `archive.packs[pack]` has a pack's `owner`, and its `files()` and
-`named_files()` list what it holds now. Make a hash with `Hash.read`.
+`named_files()` list what it holds now. Make a hash with `Hash.read`. To replace a file, give its
+`Upload` `replace: true`, which is false if it's left out.
 src/proved.stet and src/plain_replay.stet are only there for the proofs.
 
 ## What's proved
@@ -120,13 +132,17 @@ don't rule out a panic, or running out of memory.
 - `Archive.record` accepts every event but the mistakes listed above, and a counter notice whose
   wait would run past the year 9999. A refused event changes nothing.
 - An upload adds its own pack, file, name and uploader, and nothing else. It stands until a removal
-  takes it out, as "Removals" and the table above say. Nothing changes a pack's owner, or the day of
-  an uploader's first upload of a file. An upload changes no claim.
+  or a replacement takes it out, as "Removals", "Replacing a file" and the table above say. Nothing
+  changes a pack's owner, or the day of an uploader's first upload of a file. An upload changes no
+  claim.
 - Only a pack's owner or the staff can take out another person's upload, and a removal takes nothing
   out of another pack. It changes no claim, and gives or removes no strike.
+- A replacement changes no claim, and removes no strike. It takes out nothing under another name or
+  in another pack, and the new upload stands afterward. It leaves no other version of its sender's
+  under that name, nor anyone's if they own the pack.
 - An upload counts under just the claims on its file that are open at its line, and those of later
-  notices at which it still stands. No reply or removal changes that, except that nothing counts
-  under a withdrawn claim.
+  notices at which it still stands. No reply, removal or replacement changes that, except that
+  nothing counts under a withdrawn claim.
 - The hashes in all packs and claims have one length.
 - A notice opens a claim against each of its files, and keeps its claimant. An event changes no
   claim but those that it names, and a reply moves each of those as the table above says.
@@ -171,7 +187,7 @@ don't rule out a panic, or running out of memory.
 
 - Reading a line or the policy from JSON, including that a hash means the same in either case, and
   the wording of mistakes.
-- Which replies and removals are listed as having no effect, and why.
+- Which replies and removals are listed as having no effect, and why, and that no replacement is.
 - The order of the report's lists, and that they repeat no file, pack, claim or copy.
 - That the functions in takedowns.stet pass their calls on to the proved ones.
 - Printing the report as text or JSON, and the command's options and exit codes.
@@ -183,7 +199,8 @@ random histories whose claims end and reopen often. They also run a history of 1
 as many notices isn't much slower than its size calls for, even if its claims reopen. A strike is
 found again for each reopening in which it's earned again, so 1,000 claims that each reopen 80 times
 for the same 1,000 uploaders take about three seconds. Taking 80,000 files out of one pack, one at a
-time, takes about as long as uploading them, whether by hash or by name.
+time, takes about as long as uploading them, whether by hash or by name. So does replacing one name
+80,000 times.
 
 ## What's checked at run time
 
