@@ -62,8 +62,8 @@ after the `--on` day.
 ## Removals
 
 **Rebuild a revised pack's download before you show it.** The report may list a pack as shown as
-soon as a claimed file is taken out or replaced, but a download that was built earlier still has that
-file.
+soon as a claimed file is taken out or replaced, but a download that was built earlier still has
+that file.
 
 An upload *stands* until a removal or a replacement takes it out, and a pack holds a file under a
 name while any upload of it there under that name stands. A removal matches the pack's uploads that
