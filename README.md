@@ -121,15 +121,16 @@ src/proved.stet and src/plain_replay.stet are only there for the proofs.
 
 ## What's proved
 
-The proofs run from the events on a history's lines to the `Report`, for calls that return. They
-don't rule out a panic, or running out of memory.
+The proofs start from a history's events and end at its `Report`. Reading the JSON and printing the
+report are only tested. The proofs don't rule out a panic, a call that never ends, or running out of
+memory.
 
 **Replaying a history**
 
 - `history.report_on` gives the report for the end of the day that it's asked for, from every event
-  up to then and none after. It fails only if a line has a mistake, and then with the number of the
-  first such line. That takes the JSON reader's word for what each line says.
-- `Archive.record` accepts every event but the mistakes listed above, and a counter notice whose
+  up to then and none after. It fails exactly when a line has a mistake, and gives the number of the
+  first such line.
+- `Archive.record` refuses just the mistakes listed under "The history", and a counter notice whose
   wait would run past the year 9999. A refused event changes nothing.
 - An upload adds its own pack, file, name and uploader, and nothing else. It stands until a removal
   or a replacement takes it out, as "Removals", "Replacing a file" and the table above say. Nothing
@@ -140,18 +141,18 @@ don't rule out a panic, or running out of memory.
 - A replacement changes no claim, and removes no strike. It takes out nothing under another name or
   in another pack, and the new upload stands afterward. It leaves no other version of its sender's
   under that name, nor anyone's if they own the pack.
-- An upload counts under just the claims on its file that are open at its line, and those of later
-  notices at which it still stands. No reply, removal or replacement changes that, except that
-  nothing counts under a withdrawn claim.
+- An upload counts toward a strike only as "Strikes" says: it stood when the notice came, or was
+  made while the claim was open. It then counts until that claim is withdrawn.
 - The hashes in all packs and claims have one length.
 - A notice opens a claim against each of its files, and keeps its claimant. An event changes no
   claim but those that it names, and a reply moves each of those as the table above says.
 
 **Claims and waits**
 
-- Only an uploader of the file can start a wait, and only once for each claim. Only the claimant can
-  withdraw, and a withdrawn claim never reopens. A suit or a judgment leaves any other claim open
-  with no end date.
+- Only someone who has uploaded the file can start a wait. Any upload will do, even one made after
+  the notice or since taken out. A claim has at most one wait.
+- Only the claimant can withdraw, and a withdrawn claim never reopens.
+- After a suit or a judgment on a claim, it's open with no end date, unless it had been withdrawn.
 - A claim ends only by its claimant's withdrawal, by a dismissal while it's before a court, or when
   the whole wait has passed after a counter notice.
 - A wait holds exactly the policy's number of counted days, and the claim ends the very next day,
@@ -160,21 +161,27 @@ don't rule out a panic, or running out of memory.
 **The report**
 
 - Its hidden files are exactly those with an open claim, and its hidden packs exactly those that
-  hold one. Every other pack is listed as shown, or as empty if it holds nothing.
+  hold such a file. Every other pack is listed as shown, or as empty if it holds nothing.
 - It gives each hidden file's open claims, with their claimants and stages, and its names in every
   pack that holds it. It gives each hidden pack's hidden files. None is missing or made up.
-- If nothing more happens, a file or a pack returns on just the day given, or never if there's none.
-- Each uploader has one standing. It lists exactly the notices that strike them, once each,
-  and its status follows from their number and the strike limit. Those notices are the ones that
-  "Strikes" above gives them.
+- If nothing more happens, a file or a pack returns on exactly its return day. Without a return day,
+  it stays hidden.
+- Each uploader is listed once, with exactly the strikes that "Strikes" gives them, and no notice
+  twice. Their status follows from the number of strikes and the policy's limit.
+
+**Single answers**
+
+- `is_file_hidden`, `is_pack_hidden` and `is_pack_empty` follow the same rules as the report.
+- `file_visibility` and `pack_visibility` never call a hidden file or pack `shown`, and give its
+  exact return day. It's only tested that they say `shown` for the rest, rather than `hidden_until`
+  a day that has already come.
 
 **Whatever events come later** (src/proved.stet)
 
-- While a claim is unanswered, before a court or in its wait, later reports hide its file and show
-  no pack that holds it, however often it has left and come back, unless a withdrawal or a dismissal
-  names the claim, or a counter notice does while it's unanswered.
-- A file is back by the day that a report gave, unless a notice, a suit or a judgment comes first.
-  So is a pack, unless it also gets an upload. If a removal has emptied it, it's listed as empty.
+- An open claim keeps its file hidden, and every pack that holds the file, however often it has left
+  and come back. Only a withdrawal, a dismissal or the end of a counter notice's wait stops that.
+- A file is back by the day that a report gave, if no notice, suit or judgment on any file comes
+  first. So is a pack, if it also gets no upload. If a removal has emptied it, it's listed as empty.
 - Whoever has an upload of a file standing when a notice names it, or uploads it while that claim is
   open, has the notice's strike in every later report, unless a withdrawal names the claim. If the
   policy removes strikes, they have it in every such report that lists the claim as open.
