@@ -42,3 +42,54 @@ Earlier tickets accepted these, and they still hold:
 - With `art` hidden, a pack named `art` plus a no-break space seems to offer it in the text report.
 - 2,000 repeated suits on a notice of 2,000 files make a 470 MB report and take 2.1 GB of memory,
   with hashes of 64 digits.
+
+## 2027-01-09, second review, of commit 4dd3b91
+
+**No bug found.** This review looked where the first one didn't, and left README.md's proved section
+alone.
+
+### What was tried
+
+- 4,000 random histories, dated from the year 1 to 9999, over leap days and century ends. In each,
+  the text report said just what the JSON one did, and events after `--on` changed nothing. All 444
+  return days were exact. A replacement equaled a removal and then an upload. Repeating every line
+  but the notices changed only the lists of no effect.
+- About 40 ways of running the command: odd and repeated options, links, slow pipes, closed streams,
+  UTF-16, and its own report as input. Also the example history cut at each byte, and a history
+  swapped for another while it was being read.
+- About 80 odd lines, policies and names: escaped keys, another event's fields, values of the wrong
+  type, Unicode line breaks and direction marks. Also waits that end on the calendar's last day.
+- 17 large histories of other shapes, such as a notice of 80,000 files answered one file at a time,
+  and removals of every kind mixed in one pack. All but two took under 4 s. 365 notices that each
+  name the same 1,000 files of 1,000 uploaders (193 MB) took 8 to 14 s. A notice that lists one hash
+  80,000 times, with 20,000 filings on it, took 22 to 31 s, but no real history looks like that.
+- The library, from another project: refused events leave no trace, a copy of an archive is
+  independent, and the single answers change on the return day.
+
+### For the owner to decide
+
+These follow README.md and NOTES.md, but could hurt a user. Each was seen.
+
+1. **A history that has lost its last lines gives a wrong report, with no warning.** A cut inside a
+   line is always refused, but one between lines can't be noticed. The example's first 10 lines,
+   with `--on 2026-03-16`, offer `soundtrack`, whose file is in court. Empty input, as from a failed
+   command in a pipe, reports nothing hidden and exits with 0. The report gives neither the number
+   of events nor the last one's date, so its reader has nothing to check.
+2. **Changing the policy rewrites the past.** Ann counters on 2020-01-02 under a wait of 10 calendar
+   days. The file returns on January 13, and Bob uploads it that day and is clear. If the archive
+   later moves to 14 days, the same history gives Bob a strike for that upload. A policy has no
+   starting date, and README.md doesn't warn of this.
+3. **The same complaint sent again under a new `id` is another strike.** Two notices on one day,
+   from one claimant about one file, suspend its uploader at a limit of 2 before they can reply.
+4. **A `dismissal` without `files` also undoes a judgment.** A suit covers `aa` and `bb`, a judgment
+   upholds `aa`, and a dismissal meant for the rest of the case leaves out `files`. Both files are
+   shown at once, and nothing remarks on it.
+5. **One stranger's bad reply stops every report.** A counter notice that lists a file which its
+   notice didn't name is a mistake, even from someone who has uploaded nothing. So an archive has to
+   check replies before it adds them to the history.
+6. **Only `report_on` refuses unknown fields for the caller.** A library caller who reads an
+   `Action` with `json.decode`, and not `json.decode_strict`, gets a withdrawal of the whole notice
+   from one with `"file"` in place of `"files"`. README.md doesn't say which to use.
+7. **Asking for one uploader's strikes goes through the whole archive.** `strikes_by_uploader` took
+   11 ms at 200,000 uploads. A caller who checks for suspension at each of 10,000 uploads spends 3
+   s, and that grows as the square. Reports aren't affected.
