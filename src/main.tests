@@ -795,3 +795,54 @@ test "a removal can't have replace" with scenarios {
       == refusal(1, `history: line 3: the name at column 88 isn't allowed here`)
   })
 }
+
+test "a dismissal of the rest of a suit leaves its judgment in force" with scenarios {
+  lines = [
+    upload_line("03-02", "ann", "art"),
+    upload_line("03-02", "bob", "music", "bb", "theme.ogg"),
+    line("03-03", "notice", `"id":"N1","claimant":"Moth","files":["aa","bb"]`),
+    line("03-04", "suit", `"notice":"N1"`),
+    line("03-10", "judgment", `"notice":"N1","files":["aa"]`),
+    line("03-11", "dismissal", `"notice":"N1"`),
+  ]
+  expected = """
+    As of 2026-03-11
+
+    Hidden files:
+      aa: no return date
+        notice N1 from Moth: upheld by a court
+        in art as title.png
+
+    Hidden packs:
+      art: no return date (holds aa)
+
+    Packs that may be shown:
+      music
+
+    Uploaders:
+      ann: warned, 1 strike (N1)
+      bob: warned, 1 strike (N1)
+
+    Replies with no effect:
+      2026-03-11 dismissal on N1 for aa: the claim was upheld by a court
+    """
+  expect_report(lines, "--on 2026-03-11", expected)
+}
+
+test "a notice's only claim, once upheld, ends by a dismissal that lists it" with scenarios {
+  lines = [
+    upload_line("03-02", "ann", "art"),
+    line("03-03", "notice", `"id":"N1","claimant":"Moth","files":["aa"]`),
+    line("03-04", "judgment", `"notice":"N1"`),
+    line("03-05", "dismissal", `"notice":"N1"`),
+    upload_line("03-06", "cat", "mix"),
+    line("03-09", "dismissal", `"notice":"N1","files":["aa"]`),
+    upload_line("03-09", "dan", "mix", "aa", "logo.png"),
+  ]
+  expected = `{"date":"2026-03-09","hidden_files":[],"hidden_packs":[],"shown_packs":["art",`
+    + `"mix"],"uploaders":[{"uploader":"ann","status":"warned","strikes":["N1"]},`
+    + `{"uploader":"cat","status":"warned","strikes":["N1"]},{"uploader":"dan",`
+    + `"status":"clear","strikes":[]}],"ignored_replies":[{"date":"2026-03-05",`
+    + `"reply":"dismissal","notice":"N1","hash":"aa","reason":{"wrong_stage":"upheld"}}]}`
+  expect_report(lines, "--on 2026-03-09 --json", expected)
+}
