@@ -375,12 +375,14 @@ spec fn Archive.next_stage(self, stage: Stage, event: Event, hash: Hash) -> Stag
 }
 
 // The only causes for a claim to have ended by `day`: its claimant gave it up, a court that it was
-// before dismissed it, or an uploader countered it and the whole wait has passed since.
+// before dismissed it, or an uploader countered it and the whole wait has passed since. Once it's
+// upheld, a dismissal has to list its file.
 spec fn Archive.may_end_by(self, event: Event, id: NoticeId, hash: Hash, day: Date) -> Bool {
   is_before_court = @stage(id, hash) is some(:in_court | :upheld)
   day >= event.date and match event.action {
     :withdrawal(withdrawal) => @is_claimant(withdrawal)
-    :dismissal(_) => is_before_court
+    :dismissal(filing) => @stage(id, hash) is some(:in_court)
+      or (is_before_court and filing.files is some(listed) and listed.has(hash))
     :counter_notice(counter) => not is_before_court
       and @first_upload(counter.uploader, hash) is not none
       and @policy.return_day(event.date) is some(end)

@@ -191,7 +191,7 @@ fn add_reply(edit rng: random.Rng, edit model: Model) -> Event {
   for hash in Set.of(if is_whole_notice { noticed } else { listed }) {
     at = model.claims.find_where(each => each.notice == id and each.hash == hash)
       else panic("the notice named it")
-    if model.answer(at, reply, sender, claimant) is some(reason) {
+    if model.answer(at, reply, is_whole_notice, sender, claimant) is some(reason) {
       model.ignored.push(IgnoredReply { date: march(day), reply, notice: id, hash, reason })
     }
   }
@@ -207,7 +207,14 @@ fn add_reply(edit rng: random.Rng, edit model: Model) -> Event {
 }
 
 // Applies a reply to one claim, or returns why it has no effect.
-fn Model.answer(edit self, at: Int, reply: Reply, sender: Uploader, claimant: Claimant) -> Reason? {
+fn Model.answer(
+  edit self,
+  at: Int,
+  reply: Reply,
+  is_whole_notice: Bool,
+  sender: Uploader,
+  claimant: Claimant,
+) -> Reason? {
   before = copy self
   edit each = @claims[at]
   if reply is :counter_notice and not before.uploaders(each.hash).has(sender) {
@@ -223,7 +230,8 @@ fn Model.answer(edit self, at: Int, reply: Reply, sender: Uploader, claimant: Cl
     }
     :suit if each.state is :unanswered | :waiting | :restored | :won => each.state = :sued
     :judgment if each.state is not :lost | :withdrawn => each.state = :lost
-    :dismissal if each.state is :sued | :lost => each.end(:won, before.day)
+    :dismissal if each.state is :sued => each.end(:won, before.day)
+    :dismissal if each.state is :lost and not is_whole_notice => each.end(:won, before.day)
     :withdrawal if each.state is not :withdrawn => {
       each.end(:withdrawn, before.day)
       each.struck.clear()

@@ -86,6 +86,40 @@ spec fn stands_after(
       and not last.action.takes_out(owner, who, pack, hash, name))
 }
 
+// A file that a court ruled against stays hidden on every later day, unless the claimant withdraws
+// that claim or a dismissal lists the file.
+pub fn judgment_holds(
+  before: Archive,
+  id: NoticeId,
+  hash: Hash,
+  events: [Event],
+  day: Date,
+) -> Report {
+  proved require before.stage(id, hash) is some(:upheld)
+  proved require every event in events { not lifts_judgment(event, before, id, hash) }
+
+  claim if succeeds { result.hidden_files.any(file => file.hash == hash) }
+
+  var archive = copy before
+  for event in events {
+    invariant archive.stage(id, hash) is some(:upheld)
+    invariant archive.notices.get(id) == before.notices.get(id)
+
+    archive.record(event)
+  }
+
+  archive.advance_to(day)
+  Report.of(archive)
+}
+
+spec fn lifts_judgment(event: Event, archive: Archive, id: NoticeId, hash: Hash) -> Bool {
+  event.action.is_about(id, hash) and match event.action {
+    :withdrawal(sent) => archive.notices.get(id)?.claimant == sent.claimant
+    :dismissal(sent) => sent.files is some(listed) and listed.has(hash)
+    else => false
+  }
+}
+
 // Whoever has an upload of a file standing when a notice names it, or uploads it while that claim
 // is open, keeps the strike until the claim is withdrawn, whatever is taken out. If the policy
 // removes strikes, they have it whenever it's open.
