@@ -32,6 +32,8 @@
 12. Replacing a file never ends or shortens a claim, or removes a strike already earned.
 13. A replacement takes out nothing under another name or in another pack, and the new upload always
     stands afterward.
+14. A claim that a court has upheld ends only by its claimant's withdrawal, or by a dismissal that
+    lists its file.
 
 ## Other rules
 

@@ -45,7 +45,7 @@ A file is hidden while any claim against it is open, and a pack while it holds a
 | `withdrawal` | `notice`, `claimant`, `files`? | Ends claims for good, if the sender is the claimant. A strike goes once all of the notice's claims that earned it are withdrawn. |
 | `suit` | `notice`, `files`? | Stops the wait, and holds claims open until a dismissal or a withdrawal. |
 | `judgment` | `notice`, `files`? | The same, for a ruling in the claimant's favor. |
-| `dismissal` | `notice`, `files`? | Ends claims that are in court or upheld. |
+| `dismissal` | `notice`, `files`? | Ends claims that are in court. It ends an upheld claim only if `files` lists its file, as after an appeal. |
 | `removal` | `uploader`, `pack`, `hash`?, `name`? | Takes the sender's matching uploads out of a pack, or everyone's if the sender owns it. |
 | `staff_removal` | `pack`, `hash`?, `name`? | Takes everyone's matching uploads out of a pack. |
 
@@ -154,7 +154,8 @@ memory.
 - Only the claimant can withdraw, and a withdrawn claim never reopens.
 - After a suit or a judgment on a claim, it's open with no end date, unless it had been withdrawn.
 - A claim ends only by its claimant's withdrawal, by a dismissal while it's before a court, or when
-  the whole wait has passed after a counter notice.
+  the whole wait has passed after a counter notice. An upheld claim ends only by that withdrawal, or
+  by a dismissal that lists its file.
 - A wait holds exactly the policy's number of counted days, and the claim ends the very next day,
   even if that's a weekend or a holiday. Business days are Monday to Friday, less the holidays.
 
@@ -180,6 +181,8 @@ memory.
 
 - An open claim keeps its file hidden, and every pack that holds the file, however often it has left
   and come back. Only a withdrawal, a dismissal or the end of a counter notice's wait stops that.
+- A file that a court ruled against is hidden in every later report, unless the claimant withdraws
+  that claim or a dismissal on its notice lists the file.
 - A file is back by the day that a report gave, if no notice, suit or judgment on any file comes
   first. So is a pack, if it also gets no upload. If a removal has emptied it, it's listed as empty.
 - Whoever has an upload of a file standing when a notice names it, or uploads it while that claim is

@@ -359,18 +359,18 @@ spec fn Archive.next_stage(self, stage: Stage, event: Event, hash: Hash) -> Stag
   match event.action {
     :upload(_) | :notice(_) | :removal(_) | :staff_removal(_) => none
     :counter_notice(counter) => if @has_uploaded(counter.uploader, hash) {
-      stage.after(:counter_notice, try @policy.return_day(event.date))
+      stage.after(:counter_notice, try @policy.return_day(event.date), is_listed: true)
     } else {
       none
     }
     :withdrawal(withdrawal) => if @is_claimant(withdrawal) {
-      stage.after(:withdrawal, event.date)
+      stage.after(:withdrawal, event.date, withdrawal.files is not none)
     } else {
       none
     }
-    :suit(_) => stage.after(:suit, event.date)
-    :judgment(_) => stage.after(:judgment, event.date)
-    :dismissal(_) => stage.after(:dismissal, event.date)
+    :suit(filing) => stage.after(:suit, event.date, filing.files is not none)
+    :judgment(filing) => stage.after(:judgment, event.date, filing.files is not none)
+    :dismissal(filing) => stage.after(:dismissal, event.date, filing.files is not none)
   }
 }
 
@@ -693,6 +693,7 @@ fn Archive.add_reply(edit self, event: Event, reply: Reply, notice: NoticeId, li
   }
 
   files = @files_in_reply(notice, listed)
+  is_listed = listed is not none
   effective = if reply is :counter_notice {
     @policy.return_day(event.date) else fail Mistake.endless_wait
   } else {
@@ -710,7 +711,7 @@ fn Archive.add_reply(edit self, event: Event, reply: Reply, notice: NoticeId, li
   prove every hash: Hash, stage: Stage {
     @next_stage(stage, event, hash)
       == if @objection_to_sender(event.action, hash) is none {
-        stage.after(reply, effective)
+        stage.after(reply, effective, is_listed)
       } else {
         none
       }
@@ -725,7 +726,7 @@ fn Archive.add_reply(edit self, event: Event, reply: Reply, notice: NoticeId, li
           and (old self).stage(id, file) is some(was) {
         @stage(id, file)
           == if (old self).objection_to_sender(event.action, file) is none {
-            was.after(reply, effective) else was
+            was.after(reply, effective, is_listed) else was
           } else {
             was
           }
@@ -736,7 +737,7 @@ fn Archive.add_reply(edit self, event: Event, reply: Reply, notice: NoticeId, li
 
     stage = @stage(notice, hash) else panic("a notice opens a claim against each of its files")
     objection = @objection_to_sender(event.action, hash)
-    if objection is none and stage.after(reply, effective) is some(next) {
+    if objection is none and stage.after(reply, effective, is_listed) is some(next) {
       @move_claim(notice, hash, stage, next, event.date)
     } else {
       reason = objection else :wrong_stage(stage)

@@ -30,7 +30,8 @@ pub fn Stage.is_open(self, day: Date) -> Bool {
 
 // Returns the claim's next stage, or none if the reply has no effect at this one. `effective`
 // is the reply's own date, except that a counter notice takes effect on its return day.
-pub fn Stage.after(self, reply: Reply, effective: Date) -> Stage? {
+// `is_listed` is false for a reply without `files`, which covers its whole notice.
+pub fn Stage.after(self, reply: Reply, effective: Date, is_listed: Bool) -> Stage? {
   // Only the first counter notice starts a wait, so nobody can move the date or leave court by one.
   claim if reply is :counter_notice {
     result == if self is :noticed { some(Stage.countered(effective)) } else { none }
@@ -57,9 +58,14 @@ pub fn Stage.after(self, reply: Reply, effective: Date) -> Stage? {
     result == if self is :upheld | :withdrawn(_) { none } else { some(Stage.upheld) }
   }
 
-  // A dismissal ends just the claims that are before a court.
+  // A dismissal ends just the claims that are in court, and the upheld ones whose files it lists.
   claim if reply is :dismissal {
-    result == if self is :in_court | :upheld { some(Stage.dismissed(effective)) } else { none }
+    result
+      == if self is :in_court or (self is :upheld and is_listed) {
+        some(Stage.dismissed(effective))
+      } else {
+        none
+      }
   }
 
   match (self, reply) {
@@ -71,7 +77,8 @@ pub fn Stage.after(self, reply: Reply, effective: Date) -> Stage? {
     (_, :suit) => :in_court
     (:upheld, :judgment) => none
     (_, :judgment) => :upheld
-    (:in_court | :upheld, :dismissal) => :dismissed(effective)
+    (:in_court, :dismissal) => :dismissed(effective)
+    (:upheld, :dismissal) if is_listed => :dismissed(effective)
     (_, :dismissal) => none
   }
 }

@@ -172,7 +172,8 @@ test "each upload is judged by the claims as they were at its line" (seed: u64, 
       2..=5 => archive.record(counter(today, id, "ann", "aa"))
       6..=7 => archive.record(suit(today, id))
       8..=9 => archive.record(judgment(today, id))
-      10..=15 => archive.record(dismissal(today, id))
+      10..=11 => archive.record(dismissal(today, id))
+      12..=15 => archive.record(dismissal(today, id, "aa"))
       16..=19 => {
         today += 1
         archive.advance_to(march(today))
