@@ -846,3 +846,10 @@ test "a notice's only claim, once upheld, ends by a dismissal that lists it" wit
     + `"reply":"dismissal","notice":"N1","hash":"aa","reason":{"wrong_stage":"upheld"}}]}`
   expect_report(lines, "--on 2026-03-09 --json", expected)
 }
+
+test "a history with no events is refused" with scenarios {
+  with_example(() => {
+    expect run_command("policy --on 2026-03-04", input: each("", "\n  \n"))
+      == refusal(1, "history: there are no events")
+  })
+}
