@@ -853,3 +853,42 @@ test "a history with no events is refused" with scenarios {
       == refusal(1, "history: there are no events")
   })
 }
+
+type Blank = space | tab | line_feed | carriage_return
+
+fn spelled(blanks: [Blank]) -> Text {
+  characters = blanks.map(blank => match blank {
+    :space => " "
+    :tab => "\t"
+    :line_feed => "\n"
+    :carriage_return => "\r"
+  })
+
+  characters.join("")
+}
+
+test "a report is printed just if the history has an event, even one after its day" (
+  before: List<Blank>,
+  after: List<Blank>,
+  has_event: Bool,
+  is_piped: Bool,
+  as_json: Bool,
+) with scenarios {
+  event = if has_event { upload_line("03-02", "ann", "art") } else { "" }
+  text = spelled(before) + event + spelled(after)
+  command = "policy --on 2026-03-01" + if as_json { " --json" } else { "" }
+  with_example(() => {
+    write_file("history", text)
+    outcome = if is_piped {
+      run_command(command, input: text)
+    } else {
+      run_command("{command} history")
+    }
+
+    if has_event {
+      expect outcome.exit_code == 0 and outcome.stdout.contains("2026-03-01")
+    } else {
+      expect outcome == refusal(1, "history: there are no events")
+    }
+  })
+}
