@@ -18,8 +18,12 @@ The text report puts a name that begins or ends with a space (U+0020) between do
 nothing escaped. Other look-alike names aren't marked, such as one with a no-break space, a letter
 from another alphabet or quotes of its own. The JSON report gives every name exactly.
 
-It exits with 1 for a mistake in the policy or the history, and prints no report. It exits with 2 if
-an option is wrong, or a file can't be read or the report written.
+It exits with 1 for a mistake in the policy or the history, or for a history that's empty or only
+blank lines, and prints no report. One whose events are all after the `--on` day gets a report. It
+exits with 2 if an option is wrong, or a file can't be read or the report written.
+
+**A history that's cut between two lines can't be noticed.** Its report leaves out the lost events,
+and so may show a claimed file. Check that the export succeeded before you act on a report.
 
 ## The policy
 
@@ -111,12 +115,13 @@ pub fn replay(take policy: Policy, events: [Event], today: Date) -> Report {
 }
 ```
 
-`takedowns.report_on` replays JSON Lines, as the command does. For single answers there are
-`archive.is_file_hidden`, `archive.is_pack_hidden`, `takedowns.file_visibility`,
-`takedowns.pack_visibility` and `takedowns.strikes_by_uploader`. An empty pack isn't hidden, so ask
-`archive.is_pack_empty` too. `archive.packs[pack]` has a pack's `owner`, and its `files()` and
-`named_files()` list what it holds now. Make a hash with `Hash.read`. To replace a file, give its
-`Upload` `replace: true`, which is false if it's left out.
+`takedowns.report_on` replays JSON Lines, as the command does, but it allows an empty history.
+
+For single answers there are `archive.is_file_hidden`, `archive.is_pack_hidden`,
+`takedowns.file_visibility`, `takedowns.pack_visibility` and `takedowns.strikes_by_uploader`. An
+empty pack isn't hidden, so ask `archive.is_pack_empty` too. `archive.packs[pack]` has a pack's
+`owner`, and its `files()` and `named_files()` list what it holds now. Make a hash with `Hash.read`.
+To replace a file, give its `Upload` `replace: true`, which is false if it's left out.
 src/proved.stet and src/plain_replay.stet are only there for the proofs.
 
 ## What's proved
@@ -200,7 +205,8 @@ memory.
 - Which replies and removals are listed as having no effect, and why, and that no replacement is.
 - The order of the report's lists, and that they repeat no file, pack, claim or copy.
 - That the functions in takedowns.stet pass their calls on to the proved ones.
-- Printing the report as text or JSON, and the command's options and exit codes.
+- Printing the report as text or JSON, and the command's options and exit codes, including that it
+  refuses a history with no events.
 
 Besides examples, the tests compare whole reports on random histories with a day-by-day model, both
 event by event and through `report_on` from JSON Lines. They check the strikes after each line of

@@ -20,9 +20,15 @@ Options is cli.Cli {
   policy as "POLICY", history as "HISTORY", on as "--on YYYY-MM-DD"
 }
 
+type NoEvents {}
+
 fn run(options: Options) {
   rules = json.decode_strict<Policy>(io.read(options.policy.path()))
   events = io.reader_or_stdin(options.history?.path()).read_all()
+
+  // An export that failed would otherwise be reported as an archive with nothing to hide.
+  if events.trim().is_empty() { fail NoEvents {} }
+
   report = history.report_on(options.on else time.date(Clock.now()), rules, events)
   io.write_stdout(if options.json { json.encode(report) + "\n" } else { printing.as_text(report) })
 }
@@ -37,6 +43,7 @@ fn main() -> u8 {
     return match failure {
       json.Error(e) => complain(1, "policy: {e}")
       history.BadLine(e) => complain(1, "history: {e}")
+      NoEvents(_) => complain(1, "history: there are no events")
       io.Error(e) => complain(2, "{e}")
     }
   }
