@@ -79,3 +79,21 @@ test "a caller can replace a file, and one who doesn't writes the same JSON as b
     == `[{"type":"upload","uploader":"ann","pack":"art","name":"","hash":"aa"},`
       + `{"type":"upload","uploader":"ann","pack":"art","name":"","hash":"bb","replace":true}]`
 }
+
+// There are two ways to ask whether a file may be shown.
+fn may_show(archive: Archive, hash: Hash, asks_when: Bool) -> Bool fails takedowns.Mistake {
+  if asks_when { return takedowns.file_visibility(archive, hash) is :shown }
+  not archive.is_file_hidden(hash)
+}
+
+test "a question about a hash of another length is refused" {
+  var archive = Archive.new(Policy { waiting_days: 10, counting: :calendar_days, strike_limit: 2 })
+  archive.record(Event {
+    date: march(1),
+    action: :notice(Notice { id: "N1", claimant: "Studio", files: ["aa"] }),
+  })
+
+  asks_when = each(false, true)
+  expect may_show(archive, each("aaaa", "a"), asks_when) fails :wrong_hash_length(_, 2)
+  expect may_show(archive, "bb", asks_when) and not may_show(archive, "aa", asks_when)
+}
