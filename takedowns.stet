@@ -66,6 +66,8 @@ pub fn as_text(report: Report) -> Text { printing.as_text(report) }
 
 // Says whether a file may be shown, or when it will return if nothing more happens.
 pub fn file_visibility(archive: Archive, hash: Hash) -> Visibility {
+  claim succeeds == archive.fits(hash)
+
   visibility.of_file(archive, hash)
 }
 

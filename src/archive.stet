@@ -880,7 +880,13 @@ pub spec fn Archive.is_claimed_on(self, hash: Hash, day: Date) -> Bool {
   any id: NoticeId { @stage(id, hash) is some(stage) and stage.is_open(day) }
 }
 
+// Says whether a hash is as long as the archive's. Any is, until the archive has its first.
+pub spec fn Archive.fits(self, hash: Hash) -> Bool {
+  @hash_digits is none or @hash_digits == hash.digits()
+}
+
 pub fn Archive.is_file_hidden(self, hash: Hash) -> Bool {
+  claim succeeds == @fits(hash)
   claim result == @is_claimed_on(hash, @today)
 
   claims = @claims.get(hash) else return false
