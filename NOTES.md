@@ -34,6 +34,8 @@
     stands afterward.
 14. A claim that a court has upheld ends only by its claimant's withdrawal, or by a dismissal that
     lists its file.
+15. The library never says that a file may be shown when its hash has another length than the
+    archive's.
 
 ## Other rules
 
@@ -75,6 +77,7 @@
 - The names of notices, packs, uploaders and claimants can't be blank, and are compared exactly, so
   `Ann` and `ann` have separate strikes. A removal or a replacement compares a file's name exactly
   too, and an empty `name` matches only an empty name.
-- A file or a pack that the history never mentions isn't hidden.
+- A pack that the history never mentions isn't hidden, and nor is such a file, if its hash has the
+  archive's length or the archive has no hash yet.
 - A counter notice whose wait would run past the year 9999 is a mistake in the history.
 - The text report prints control characters in names as U+FFFD. The JSON report keeps them.

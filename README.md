@@ -124,6 +124,10 @@ empty pack isn't hidden, so ask `archive.is_pack_empty` too. `archive.packs[pack
 To replace a file, give its `Upload` `replace: true`, which is false if it's left out.
 src/proved.stet and src/plain_replay.stet are only there for the proofs.
 
+**`is_file_hidden` and `file_visibility` can fail.** For a hash of another length than the
+archive's, they give the `Mistake` that an upload of it would get, `wrong_hash_length`. Don't show
+that file.
+
 ## What's proved
 
 The proofs start from a history's events and end at its `Report`. Reading the JSON and printing the
@@ -177,6 +181,8 @@ memory.
 
 **Single answers**
 
+- `is_file_hidden` and `file_visibility` fail exactly when the archive has a hash, and the one that
+  they're given has another length. It's only tested that they pass on an upload's mistake.
 - `is_file_hidden`, `is_pack_hidden` and `is_pack_empty` follow the same rules as the report.
 - `file_visibility` and `pack_visibility` never call a hidden file or pack `shown`, and give its
   exact return day. It's only tested that they say `shown` for the rest, rather than `hidden_until`

@@ -64,14 +64,15 @@ pub fn report_on(day: Date, take policy: Policy, lines: [u8]) -> Report fails Ba
 // Writes a report for people to read.
 pub fn as_text(report: Report) -> Text { printing.as_text(report) }
 
-// Says whether a file may be shown, or when it will return if nothing more happens.
-pub fn file_visibility(archive: Archive, hash: Hash) -> Visibility {
+// Says whether a file may be shown, or when it will return if nothing more happens. Fails for a
+// hash of another length than the archive's, as an upload of it would.
+pub fn file_visibility(archive: Archive, hash: Hash) -> Visibility fails Mistake {
   claim succeeds == archive.fits(hash)
 
   visibility.of_file(archive, hash)
 }
 
-// The same for a pack.
+// Says whether a pack may be shown, or when it will return if nothing more happens.
 pub fn pack_visibility(archive: Archive, pack: Pack) -> Visibility {
   visibility.of_pack(archive, pack)
 }

@@ -885,8 +885,28 @@ pub spec fn Archive.fits(self, hash: Hash) -> Bool {
   @hash_digits is none or @hash_digits == hash.digits()
 }
 
-pub fn Archive.is_file_hidden(self, hash: Hash) -> Bool {
+// No claim can name a hash of another length, so its file would always seem free to show.
+internal fn Archive.check_length(self, hash: Hash) fails Mistake {
   claim succeeds == @fits(hash)
+  claim if fails mistake {
+    mistake is :wrong_hash_length(given, wanted) and given == hash and @hash_digits == wanted
+  }
+
+  expected = @hash_digits else return
+  if hash.digits() != expected { fail Mistake.wrong_hash_length(hash, expected) }
+}
+
+// Fails for a hash of another length than the archive's, as an upload of it would.
+pub fn Archive.is_file_hidden(self, hash: Hash) -> Bool fails Mistake {
+  claim succeeds == @fits(hash)
+  claim if succeeds { result == @is_claimed_on(hash, @today) }
+
+  @check_length(hash)
+  @has_open_claim(hash)
+}
+
+// This is for the archive's own hashes. A caller's goes through `is_file_hidden`.
+internal fn Archive.has_open_claim(self, hash: Hash) -> Bool {
   claim result == @is_claimed_on(hash, @today)
 
   claims = @claims.get(hash) else return false
@@ -916,7 +936,7 @@ pub fn Archive.is_pack_hidden(self, pack: Pack) -> Bool {
     }
 
     if not stay.stands() or not @claims.has(stay.hash) or cleared.has(stay.hash) { continue }
-    if @is_file_hidden(stay.hash) { return true }
+    if @has_open_claim(stay.hash) { return true }
     cleared.add(stay.hash)
   }
 

@@ -396,7 +396,7 @@ pub fn pack_returns(before: Archive, listed: HiddenPack, events: [Event], day: D
   }
 
   prove every hash: Hash {
-    if archive.is_file_hidden(hash) { before.is_claimed_on(hash, day) }
+    if archive.has_open_claim(hash) { before.is_claimed_on(hash, day) }
   }
 
   prove if archive.hides_pack(listed.pack) {

@@ -178,9 +178,9 @@ fn hidden_files(archive: Archive) -> List<HiddenFile> {
   claim every file in result { are_copies(archive, file.hash, file.copies) }
 
   copies = copies_of_claimed_files(archive)
-  archive.claims.keys().filter(hash => archive.is_file_hidden(hash)).map(hash => HiddenFile {
+  archive.claims.keys().filter(hash => archive.has_open_claim(hash)).map(hash => HiddenFile {
     hash,
-    return_day: visibility.of_file(archive, hash).return_day(),
+    return_day: visibility.forecast(archive, hash).return_day(),
     claims: open_claims(archive, hash),
     copies: copies.get(hash) else [],
   })

@@ -1,6 +1,6 @@
 // When a file or a pack may be shown, if nothing more happens.
 import time { Date }
-import ./archive { Archive }
+import ./archive { Archive, Mistake }
 import ./names { Hash, NoticeId, Pack }
 import ./stages { Stage }
 
@@ -36,7 +36,21 @@ fn of_claim(stage: Stage, today: Date) -> Visibility {
   if stage.end_day() is some(end) { :hidden_until(end) } else { :hidden_indefinitely }
 }
 
-pub fn of_file(archive: Archive, hash: Hash) -> Visibility {
+// Fails for a hash of another length than the archive's, as an upload of it would.
+pub fn of_file(archive: Archive, hash: Hash) -> Visibility fails Mistake {
+  claim succeeds == archive.fits(hash)
+  claim if succeeds {
+    every day: Date {
+      if day >= archive.today { result.hides_on(day) == archive.is_claimed_on(hash, day) }
+    }
+  }
+
+  archive.check_length(hash)
+  forecast(archive, hash)
+}
+
+// This is for the archive's own hashes. A caller's goes through `of_file`.
+internal fn forecast(archive: Archive, hash: Hash) -> Visibility {
   // The forecast is right for every day to come, so a return day is neither early nor late.
   claim every day: Date {
     if day >= archive.today { result.hides_on(day) == archive.is_claimed_on(hash, day) }
@@ -63,7 +77,7 @@ pub fn of_hidden_files(archive: Archive) -> Map<Hash, Visibility> {
       }
     }
 
-    if archive.is_file_hidden(hash) { hidden[hash] = of_file(archive, hash) }
+    if archive.has_open_claim(hash) { hidden[hash] = forecast(archive, hash) }
   }
 
   hidden
@@ -88,7 +102,7 @@ pub fn of_pack(archive: Archive, pack: Pack) -> Visibility {
   }
 
   contents = archive.packs.get(pack) else return :shown
-  longest(contents.files().map(hash => of_file(archive, hash)))
+  longest(contents.files().map(hash => forecast(archive, hash)))
 }
 
 pub fn longest(visibilities: [Visibility]) -> Visibility {

@@ -32,3 +32,15 @@ test "a file or a pack that the history never mentions isn't hidden" {
   expect of_file(archive, "bb") == :shown and not archive.is_file_hidden("bb")
   expect of_pack(archive, "mix") == :shown and not archive.is_pack_hidden("mix")
 }
+
+test "a hash of another length gets an upload's mistake, once the archive has its first" {
+  hash = each(Hash("a"), Hash("aaaa"))
+  var archive = replayed([])
+  expect of_file(archive, hash) == :shown and not archive.is_file_hidden(hash)
+
+  archive.record(each(upload(1, "ann", "art", "aa"), notice(1, "N1", "aa")))
+  expect archive.record(upload(1, "ann", "art", hash)) fails mistake
+    and mistake == :wrong_hash_length(hash, 2)
+  expect of_file(archive, hash) fails mistake and mistake == :wrong_hash_length(hash, 2)
+  expect archive.is_file_hidden(hash) fails mistake and mistake == :wrong_hash_length(hash, 2)
+}
