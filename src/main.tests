@@ -892,3 +892,74 @@ test "a report is printed just if the history has an event, even one after its d
     }
   })
 }
+
+test "a counter notice's file that its notice didn't name is listed once, in its place"
+    with scenarios {
+  lines = [
+    upload_line("03-02", "ann", "art"),
+    upload_line("03-02", "bob", "music", "bb", "theme.ogg"),
+    line("03-03", "notice", `"id":"N1","claimant":"Moth","files":["aa","bb"]`),
+    line("03-04", "counter_notice", `"notice":"N1","uploader":"eve","files":["cc"]`),
+    line(
+      "03-05",
+      "counter_notice",
+      `"notice":"N1","uploader":"ann","files":["CC","aa","bb","abc","cc"]`,
+    ),
+  ]
+  expected = """
+    As of 2026-03-05
+
+    Hidden files:
+      aa: returns on 2026-03-20
+        notice N1 from Moth: countered, to end on 2026-03-20
+        in art as title.png
+      bb: no return date
+        notice N1 from Moth: unanswered
+        in music as theme.ogg
+
+    Hidden packs:
+      art: returns on 2026-03-20 (holds aa)
+      music: no return date (holds bb)
+
+    Packs that may be shown: none
+
+    Uploaders:
+      ann: warned, 1 strike (N1)
+      bob: warned, 1 strike (N1)
+
+    Replies with no effect:
+      2026-03-04 counter notice on N1 for cc: the notice doesn't name that file
+      2026-03-05 counter notice on N1 for cc: the notice doesn't name that file
+      2026-03-05 counter notice on N1 for bb: the sender hasn't uploaded that file
+      2026-03-05 counter notice on N1 for abc: the notice doesn't name that file
+    """
+  expect_report(lines, "--on 2026-03-05", expected)
+}
+
+test "a withdrawal's file that its notice didn't name is listed, whoever sent it" with scenarios {
+  lines = [
+    upload_line("03-02", "ann", "art"),
+    upload_line("03-02", "bob", "music", "bb", "theme.ogg"),
+    line("03-03", "notice", `"id":"N1","claimant":"Moth","files":["aa","bb"]`),
+    upload_line("03-03", "cat", "fixes", "cc", "wide.ips"),
+    line("03-03", "notice", `"id":"N2","claimant":"Moth","files":["cc"]`),
+    line("03-04", "withdrawal", `"notice":"N1","claimant":"Moth","files":["cc"]`),
+    line("03-05", "withdrawal", `"notice":"N1","claimant":"Reed","files":["aa","dd"]`),
+    line("03-06", "withdrawal", `"notice":"N1","claimant":"Moth","files":["dd","bb"]`),
+  ]
+  expected = `{"date":"2026-03-06","hidden_files":[{"hash":"aa","claims":[{"notice":"N1",`
+    + `"claimant":"Moth","stage":"noticed"}],"copies":[{"pack":"art","name":"title.png"}]},`
+    + `{"hash":"cc","claims":[{"notice":"N2","claimant":"Moth","stage":"noticed"}],`
+    + `"copies":[{"pack":"fixes","name":"wide.ips"}]}],"hidden_packs":[{"pack":"art",`
+    + `"hidden_files":["aa"]},{"pack":"fixes","hidden_files":["cc"]}],`
+    + `"shown_packs":["music"],"uploaders":[{"uploader":"ann","status":"warned",`
+    + `"strikes":["N1"]},{"uploader":"bob","status":"clear","strikes":[]},`
+    + `{"uploader":"cat","status":"warned","strikes":["N2"]}],`
+    + `"ignored_replies":[{"date":"2026-03-04","reply":"withdrawal","notice":"N1",`
+    + `"hash":"cc","reason":"not_in_notice"},{"date":"2026-03-05","reply":"withdrawal",`
+    + `"notice":"N1","hash":"aa","reason":"not_the_claimant"},{"date":"2026-03-05",`
+    + `"reply":"withdrawal","notice":"N1","hash":"dd","reason":"not_in_notice"},`
+    + `{"date":"2026-03-06","reply":"withdrawal","notice":"N1","hash":"dd",`
+    + `"reason":"not_in_notice"}]}`
+  expect_report(lines, "--on 2026-03-06 --json", expected)
+}
