@@ -258,14 +258,15 @@ pub fn Archive.record(edit self, event: Event) fails Mistake {
 }
 
 // Says whether an event could come next in a real history. Its sender and the stages of its claims
-// don't matter here, since a reply that has no effect is still recorded.
+// don't matter here, since a reply that has no effect is still recorded. Nor do the files in a
+// counter notice or a withdrawal.
 pub spec fn Archive.is_valid(self, event: Event) -> Bool {
   event.date >= @today and event.action.has_hashes_of(@hash_digits) and match event.action {
     :upload(_) => true
     :notice(notice) => not @notices.has(notice.id)
     :counter_notice(counter) =>
-      @names_all(counter.notice, counter.files) and @policy.return_day(event.date) is not none
-    :withdrawal(withdrawal) => @names_all(withdrawal.notice, withdrawal.files)
+      @notices.has(counter.notice) and @policy.return_day(event.date) is not none
+    :withdrawal(withdrawal) => @notices.has(withdrawal.notice)
     :suit(filing) | :judgment(filing) | :dismissal(filing) =>
       @names_all(filing.notice, filing.files)
     :removal(removal) => @packs.has(removal.pack)
@@ -289,7 +290,9 @@ spec fn Archive.is_mistake_in(self, event: Event, mistake: Mistake) -> Bool {
     :repeated_notice(id) => event.action is :notice(notice) and notice.id == id and @notices.has(id)
     :unknown_notice(id) => event.action.replies_to() == id and not @notices.has(id)
     :unknown_pack(pack) => event.action.removes_from() == pack and not @packs.has(pack)
-    :file_not_in_notice(id, hash) => event.action.is_about(id, hash) and @stage(id, hash) is none
+    :file_not_in_notice(id, hash) => event.action is :suit(_) | :judgment(_) | :dismissal(_)
+      and event.action.is_about(id, hash)
+      and @stage(id, hash) is none
     :wrong_hash_length(hash, expected) => event.action.brings(hash)
       and hash.digits() != expected
       and (@hash_digits else event.action.hash_digits()) == expected

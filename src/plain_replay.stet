@@ -34,9 +34,9 @@ pub spec fn can_follow(event: Event, earlier: [Event], policy: Policy) -> Bool {
   is_in_order and event.action.has_hashes_of(hash_digits_in(earlier)) and match event.action {
     :upload(_) => true
     :notice(notice) => notice_in(earlier, notice.id) is none
-    :counter_notice(counter) => is_noticed(earlier, counter.notice, counter.files)
-      and policy.return_day(event.date) is not none
-    :withdrawal(withdrawal) => is_noticed(earlier, withdrawal.notice, withdrawal.files)
+    :counter_notice(counter) =>
+      notice_in(earlier, counter.notice) is not none and policy.return_day(event.date) is not none
+    :withdrawal(withdrawal) => notice_in(earlier, withdrawal.notice) is not none
     :suit(filing) | :judgment(filing) | :dismissal(filing) =>
       is_noticed(earlier, filing.notice, filing.files)
     :removal(removal) => owner_in(earlier, removal.pack) is not none

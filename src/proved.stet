@@ -237,6 +237,28 @@ spec fn is_withdrawn(archive: Archive, id: NoticeId) -> Bool {
   every hash: Hash { archive.stage(id, hash) is none | some(:withdrawn(_)) }
 }
 
+// No list of files gets a counter notice or a withdrawal refused. A file that its notice didn't
+// name keeps its claims as they were, including those of other notices.
+pub fn stray_file_is_harmless(before: Archive, event: Event, notice: NoticeId) -> Archive {
+  proved require event.action is :counter_notice(_) | :withdrawal(_)
+  proved require event.action.replies_to() == notice and before.notices.has(notice)
+
+  claim if event.date >= before.today
+      and (event.action is :withdrawal(_) or before.policy.return_day(event.date) is not none) {
+    succeeds
+  }
+
+  claim if succeeds {
+    every id: NoticeId, hash: Hash {
+      before.notices[notice].files.has(hash) or result.stage(id, hash) == before.stage(id, hash)
+    }
+  }
+
+  var archive = copy before
+  archive.record(event)
+  archive
+}
+
 // An upload leaves a pack only by a removal from that pack or a replacement in it, which its own
 // uploader, the pack's owner or the staff sent.
 pub fn upload_is_safe(before: Archive, event: Event) -> Archive {
