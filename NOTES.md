@@ -36,6 +36,8 @@
     lists its file.
 15. The library never says that a file may be shown when its hash has another length than the
     archive's.
+16. A file that a counter notice or a withdrawal lists, but its notice didn't name, changes no claim
+    and stops no report.
 
 ## Other rules
 
@@ -51,8 +53,9 @@
 - Winning a file back doesn't remove the strike, unless the policy says so. Strikes never expire
   with age.
 - A pack can't hold another pack. The archive has to list each file inside a nested bundle as an
-  upload, and to use one hash function throughout, or a claim can't follow the file there. A hash of
-  another length is refused, but one from another function of the same length can't be noticed.
+  upload, and to use one hash function throughout, or a claim can't follow the file there. An upload
+  or a notice with a hash of another length is refused, but a hash from another function of the same
+  length can't be noticed.
 - Anyone's upload of a claimed file keeps a pack hidden past its return day, since rule 2 comes
   before rule 6, until it's taken out. Anyone may add to a pack.
 - A pack's owner is its first uploader, for good, even once it's empty.
@@ -79,5 +82,8 @@
   too, and an empty `name` matches only an empty name.
 - A pack that the history never mentions isn't hidden, and nor is such a file, if its hash has the
   archive's length or the archive has no hash yet.
-- A counter notice whose wait would run past the year 9999 is a mistake in the history.
+- A counter notice whose wait would run past the year 9999 is a mistake in the history, whoever
+  sent it and whatever files it lists.
+- An entry in `files` that is empty or isn't hexadecimal is no hash at all, so it's a mistake even
+  in a counter notice or a withdrawal.
 - The text report prints control characters in names as U+FFFD. The JSON report keeps them.

@@ -58,10 +58,14 @@ stage, is listed in the report as having no effect. It's listed for each file, s
 as such replies times their files: 2,000 repeated suits on a notice of 2,000 files make a report of
 over 200 MB, and take over 1 GB of memory.
 
-A date out of order, a repeated or unknown notice, a file that its notice didn't name, a removal
-from a pack that no earlier upload named, a hash of another length than the history's first, a
-`replace` that isn't an upload's `true` or `false`, or an unknown or null field is a mistake, even
-after the `--on` day.
+A counter notice or a withdrawal may list a file that its notice didn't name, even by a hash of
+another length. That file is listed once as having no effect, with `not_in_notice` before any other
+reason, and the reply's other files are handled as usual.
+
+A date out of order, a repeated or unknown notice, a file in a suit, a judgment or a dismissal that
+its notice didn't name, a removal from a pack that no earlier upload named, a hash in an upload, a
+notice or a removal of another length than the history's first, a `replace` that isn't an upload's
+`true` or `false`, or an unknown or null field is a mistake, even after the `--on` day.
 
 ## Removals
 
@@ -155,6 +159,8 @@ memory.
 - The hashes in all packs and claims have one length.
 - A notice opens a claim against each of its files, and keeps its claimant. An event changes no
   claim but those that it names, and a reply moves each of those as the table above says.
+- A file that a counter notice or a withdrawal lists, but its notice didn't name, changes no claim
+  and doesn't get the reply refused.
 
 **Claims and waits**
 

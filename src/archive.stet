@@ -59,10 +59,10 @@ pub type Archive {
     if @uploads.get(hash) is some(log) and log.past.has(id) { @stage(id, hash) is not none }
   }
 
-// A reply that had no effect on one claim. It may still have had one on the others that it named.
+// A reply that had no effect on one file. It may still have had one on the others that it named.
 pub data IgnoredReply { date: Date, reply: Reply, notice: NoticeId, hash: Hash, reason: Reason }
 
-pub type Reason = not_an_uploader | not_the_claimant | wrong_stage(Stage)
+pub type Reason = not_in_notice | not_an_uploader | not_the_claimant | wrong_stage(Stage)
 
 // A removal that took nothing out. The staff's has no uploader.
 pub data IgnoredRemoval {
@@ -670,14 +670,16 @@ fn Archive.add_reply(edit self, event: Event, reply: Reply, notice: NoticeId, li
 
   claim if fails { identical(self, old self) }
   claim succeeds
-    == ((old self).names_all(notice, listed)
+    == ((old self).names_all(notice, if reply.is_filing() { listed } else { none })
       and (reply is not :counter_notice or @policy.return_day(event.date) is not none))
 
   claim if fails mistake {
     match mistake {
       :unknown_notice(id) => id == notice and not @notices.has(id)
-      :file_not_in_notice(id, hash) =>
-        id == notice and events.covers(listed, hash) and (old self).stage(id, hash) is none
+      :file_not_in_notice(id, hash) => reply.is_filing()
+        and id == notice
+        and events.covers(listed, hash)
+        and (old self).stage(id, hash) is none
       :endless_wait => reply is :counter_notice and @policy.return_day(event.date) is none
       else => false
     }
@@ -695,7 +697,7 @@ fn Archive.add_reply(edit self, event: Event, reply: Reply, notice: NoticeId, li
           }
   }
 
-  files = @files_in_reply(notice, listed)
+  files = @files_in_reply(reply, notice, listed)
   is_listed = listed is not none
   effective = if reply is :counter_notice {
     @policy.return_day(event.date) else fail Mistake.endless_wait
@@ -738,7 +740,11 @@ fn Archive.add_reply(edit self, event: Event, reply: Reply, notice: NoticeId, li
       }
     }
 
-    stage = @stage(notice, hash) else panic("a notice opens a claim against each of its files")
+    stage = @stage(notice, hash) else {
+      @ignored.push(IgnoredReply { date: event.date, reply, notice, hash, reason: :not_in_notice })
+      continue
+    }
+
     objection = @objection_to_sender(event.action, hash)
     if objection is none and stage.after(reply, effective, is_listed) is some(next) {
       @move_claim(notice, hash, stage, next, event.date)
@@ -781,20 +787,25 @@ fn Archive.objection_to_sender(self, action: Action, hash: Hash) -> Reason? {
   }
 }
 
-// Returns the files that a reply is about, and fails unless its notice named them all.
-fn Archive.files_in_reply(self, id: NoticeId, listed: Hashes?) -> Set<Hash> {
-  claim succeeds == @names_all(id, listed)
+// Returns the files that a reply is about. A court filing fails unless its notice named them all,
+// since ignoring a slip there could show a claimed file.
+fn Archive.files_in_reply(self, reply: Reply, id: NoticeId, listed: Hashes?) -> Set<Hash> {
+  claim succeeds == @names_all(id, if reply.is_filing() { listed } else { none })
   claim if fails mistake {
     match mistake {
       :unknown_notice(named) => named == id and not @notices.has(id)
-      :file_not_in_notice(named, hash) =>
-        named == id and events.covers(listed, hash) and @stage(id, hash) is none
+      :file_not_in_notice(named, hash) => reply.is_filing()
+        and named == id
+        and events.covers(listed, hash)
+        and @stage(id, hash) is none
       else => false
     }
   }
 
   notice = @notices.get(id) else fail Mistake.unknown_notice(id)
   files = Set.of(listed else notice.files)
+  if not reply.is_filing() { return files }
+
   for hash in files {
     if @stage(id, hash) is none { fail Mistake.file_not_in_notice(id, hash) }
   }

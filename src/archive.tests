@@ -34,8 +34,14 @@ test "a mistake in the history changes nothing" {
   var archive = copy before
   expect archive.record(notice(3, "N1", "bb")) fails :repeated_notice(_)
   expect archive.record(upload(1, "ann", "art", "aa")) fails :out_of_order(_, _)
-  expect archive.record(suit(3, "N2")) fails :unknown_notice(_)
-  expect archive.record(withdrawal(3, "N1", "aa bb")) fails :file_not_in_notice(_, _)
+  for reply in [suit(3, "N2"), counter(3, "N2", "ann", "bb"), withdrawal(3, "N2", "bb")] {
+    expect archive.record(reply) fails :unknown_notice(_)
+  }
+
+  for filing in [suit(3, "N1", "aa bb"), judgment(3, "N1", "aa b"), dismissal(3, "N1", "bb")] {
+    expect archive.record(filing) fails :file_not_in_notice(_, _)
+  }
+
   expect archive.record(
     each(upload(3, "ann", "art", "a"), notice(3, "N2", "bb ccc"))
   ) fails :wrong_hash_length(_, 2)

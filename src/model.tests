@@ -186,12 +186,18 @@ fn add_reply(edit rng: random.Rng, edit model: Model) -> Event {
   (sender, claimant) = (pick(edit rng, people), pick(edit rng, claimants))
 
   noticed = model.claims.filter(each => each.notice == id).map(each => each.hash)
-  listed = List.filled_by(1 + rng.below(2), _ => pick(edit rng, noticed))
+  may_stray = reply is :counter_notice | :withdrawal and rng.below(3) == 0
+  choices = if may_stray { hashes + ["a", "aaaa"] } else { noticed }
+  listed =
+    List.filled_by(1 + rng.below(if may_stray { 4 } else { 2 }), _ => pick(edit rng, choices))
   is_whole_notice = reply is not :counter_notice and rng.below(2) == 0
   for hash in Set.of(if is_whole_notice { noticed } else { listed }) {
-    at = model.claims.find_where(each => each.notice == id and each.hash == hash)
-      else panic("the notice named it")
-    if model.answer(at, reply, is_whole_notice, sender, claimant) is some(reason) {
+    objection = match model.claims.find_where(each => each.notice == id and each.hash == hash) {
+      some(at) => model.answer(at, reply, is_whole_notice, sender, claimant)
+      none => some(Reason.not_in_notice)
+    }
+
+    if objection is some(reason) {
       model.ignored.push(IgnoredReply { date: march(day), reply, notice: id, hash, reason })
     }
   }

@@ -107,6 +107,7 @@ fn describe(stage: Stage) -> Text {
 
 fn explain(reason: Reason) -> Text {
   match reason {
+    :not_in_notice => "the notice doesn't name that file"
     :not_an_uploader => "the sender hasn't uploaded that file"
     :not_the_claimant => "the sender isn't the notice's claimant"
     :wrong_stage(stage) => "the claim was {describe(stage)}"

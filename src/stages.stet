@@ -12,6 +12,8 @@ pub type Stage =
 // What can happen to a claim after its notice.
 pub type Reply = counter_notice | suit | judgment | dismissal | withdrawal
 
+pub fn Reply.is_filing(self) -> Bool { self is :suit | :judgment | :dismissal }
+
 // Returns the first day on which the claim no longer hides its file, if there is one yet.
 pub fn Stage.end_day(self) -> Date? {
   match self {
