@@ -792,7 +792,7 @@ test "a removal can't have replace" with scenarios {
   ]
   with_example(() => {
     expect run_command("policy --on 2026-03-04", input: lines.join(""))
-      == refusal(1, `history: line 3: the name at column 88 isn't allowed here`)
+      == refusal(1, `history: line 3: the name "replace" at column 88 isn't allowed here`)
   })
 }
 
@@ -962,4 +962,21 @@ test "a withdrawal's file that its notice didn't name is listed, whoever sent it
     + `{"date":"2026-03-06","reply":"withdrawal","notice":"N1","hash":"dd",`
     + `"reason":"not_in_notice"}]}`
   expect_report(lines, "--on 2026-03-06 --json", expected)
+}
+
+test "a refusal names the field that is repeated or unknown" with scenarios {
+  uploaded = upload_line("03-02", "ann", "art")
+  twice = line("03-03", "notice", `"type":"notice","id":"N1","claimant":"Moth","files":["aa"]`)
+  commented = uploaded.replace("}", `,"comment":"redrawn"}`)
+  command = "policy --on 2026-03-04"
+  with_example(() => {
+    expect run_command(command, input: uploaded + twice)
+      == refusal(1, `history: line 2: "type": appears twice`)
+    expect run_command(command, input: commented)
+      == refusal(1, `history: line 1: the name "comment" at column 99 isn't allowed here`)
+
+    write_file("policy", "\{\n" + `"waiting_days":10,"comment":"","counting":"calendar_days"}`)
+    expect run_command(command, input: uploaded)
+      == refusal(1, `policy: line 2: the name "comment" at column 19 isn't allowed here`)
+  })
 }
