@@ -1,4 +1,5 @@
 // These tests run the real main on a simulated machine.
+import random
 import server/scenarios { CommandResult, run_command, write_file }
 
 const example_policy: [u8] = embed "../example/policy.json"
@@ -978,5 +979,59 @@ test "a refusal names the field that is repeated or unknown" with scenarios {
     write_file("policy", "\{\n" + `"waiting_days":10,"comment":"","counting":"calendar_days"}`)
     expect run_command(command, input: uploaded)
       == refusal(1, `policy: line 2: the name "comment" at column 19 isn't allowed here`)
+  })
+}
+
+// The policy's members, and then those of each kind of event.
+const objects: List<Text> = [
+  "'waiting_days':10 'counting':'calendar_days' 'holidays':[] 'strike_limit':2",
+  "'type':'upload' 'uploader':'ann' 'pack':'art' 'name':'a' 'hash':'aa' 'replace':true",
+  "'type':'notice' 'id':'N1' 'claimant':'Moth' 'files':['aa']",
+  "'type':'counter_notice' 'notice':'N1' 'uploader':'ann' 'files':['aa']",
+  "'type':'withdrawal' 'notice':'N1' 'claimant':'Moth' 'files':['aa']",
+  "'type':'suit' 'notice':'N1' 'files':['aa']",
+  "'type':'judgment' 'notice':'N1' 'files':['aa']",
+  "'type':'dismissal' 'notice':'N1' 'files':['aa']",
+  "'type':'removal' 'uploader':'ann' 'pack':'art' 'hash':'aa' 'name':'a'",
+  "'type':'staff_removal' 'pack':'art' 'hash':'aa' 'name':'a'",
+]
+
+const odd_names: List<Text> = [
+  "comment", "upload", "typ", "Hash", "holiday", "", "*", "a b", "a.b", "é", "a\"b", "a\nb",
+]
+
+test "any field too many is named, wherever it stands" (seed: u64) with scenarios {
+  var rng = random.new(seed)
+  with_example(() => {
+    // The policy comes last, since a bad one stops the history from being read.
+    for at, object in reverse objects {
+      is_policy = at == 0
+      var members = object.words().map(member => member.replace("'", `"`))
+      if not is_policy { members.push(`"date":"2026-03-02"`) }
+
+      // It's one of the object's own fields, another object's, or nobody's.
+      other = objects[rng.below(objects.size)].words().map(member => member.replace("'", `"`))
+      extra = match rng.below(3) {
+        0 => members[rng.below(members.size)]
+        1 => other[rng.below(other.size)]
+        else => json.quote(odd_names[rng.below(odd_names.size)]) + ":1"
+      }
+
+      members.push(extra)
+      rng.shuffle(edit members)
+
+      text = "\{" + members.join(",") + "}"
+      if is_policy { write_file("policy", text) }
+      outcome = run_command("policy", input: "\n" + text)
+      expect outcome.exit_code == 1 and outcome.stdout == ""
+      expect outcome.stderr.starts_with(
+        if is_policy { "takedowns: policy: " } else { "takedowns: history: line 2: " }
+      )
+
+      // A near miss is named without quotes.
+      quoted = extra.cut(':').0
+      expect outcome.stderr.contains(quoted)
+        or outcome.stderr.contains(": {quoted.trim_chars(`"`)} isn't allowed here. Did you mean ")
+    }
   })
 }
