@@ -65,7 +65,9 @@ reason, and the reply's other files are handled as usual.
 A date out of order, a repeated or unknown notice, a file in a suit, a judgment or a dismissal that
 its notice didn't name, a removal from a pack that no earlier upload named, a hash in an upload, a
 notice or a removal of another length than the history's first, a `replace` that isn't an upload's
-`true` or `false`, or an unknown or null field is a mistake, even after the `--on` day.
+`true` or `false`, or an unknown, repeated or null field is a mistake, even after the `--on` day.
+The message gives the line's number. It names an unknown or repeated field, as it does for the
+policy.
 
 ## Removals
 

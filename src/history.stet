@@ -4,6 +4,7 @@ import json { Json }
 import time { Date }
 import ./archive { Archive }
 import ./events { Action, Event }
+import ./json_errors
 import ./plain_replay {
   archive_after, can_follow, has_notices_of, has_owners_of, hash_digits_in, is_report_on, report_at,
 }
@@ -92,7 +93,7 @@ pub fn report_on(day: Date, take policy: Policy, history: [u8]) -> Report fails 
 
     // The JSON reader sees one line at a time, so any line number that it gives is wrong.
     event = parse(line) catch e {
-      fail BadLine { number, problem: "{e}".trim_prefix("line 1: ") }
+      fail BadLine { number, problem: json_errors.explain(e).trim_prefix("line 1: ") }
     }
 
     prove if archive.today > event.date { done.last() is some(latest) and latest.date > event.date }

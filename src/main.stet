@@ -5,6 +5,7 @@ import json
 import system
 import time
 import ./history
+import ./json_errors
 import ./policy { Policy }
 import ./printing
 
@@ -41,7 +42,7 @@ fn main() -> u8 {
   options = cli.read<Options>("takedowns") catch e { return cli.report(e) }
   run(options) catch failure {
     return match failure {
-      json.Error(e) => complain(1, "policy: {e}")
+      json.Error(e) => complain(1, "policy: {json_errors.explain(e)}")
       history.BadLine(e) => complain(1, "history: {e}")
       NoEvents(_) => complain(1, "history: there are no events")
       io.Error(e) => complain(2, "{e}")
