@@ -2,13 +2,7 @@
 
 ## Open questions for the owner
 
-1. **May someone who doesn't own a pack replace other people's uploads in it?** The ticket on
-   replacing says that "the uploads standing there under that name are taken out", whoever sent
-   them. But anyone may add to a pack, so anyone could then take out anybody's file, against rule 9.
-   Rule 9 is kept: the owner's replacement takes out everyone's uploads under the name, and anyone
-   else's takes out only their own. Their new upload stands beside the rest, and the report doesn't
-   remark on it. So if another person's old file is claimed, the pack stays hidden until that
-   person, the owner or the staff take it out.
+None.
 
 ## Rules that must always hold
 
@@ -73,6 +67,8 @@
   under an old name is added beside the old file, and a removal by that name alone matches both.
 - A replacement takes out what its sender's removal by that name would, and is then an ordinary
   upload, even of the same hash. It's never listed as a removal with no effect.
+- When someone who doesn't own a pack replaces a file, the report doesn't remark on other people's
+  uploads that stay under that name.
 - A new version comes last among its pack's files, unless the pack has had that file before. It
   doesn't take the old version's place in the order.
 - A suspended uploader's uploads and counter notices still count. Suspension is only reported, and

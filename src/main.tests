@@ -1035,3 +1035,38 @@ test "any field too many is named, wherever it stands" (seed: u64) with scenario
     }
   })
 }
+
+test "someone who doesn't own a pack replaces only their own uploads" with scenarios {
+  lines = [
+    upload_line("03-02", "ann", "art"),
+    upload_line("03-02", "bob", "art", "bb"),
+    line("03-03", "notice", `"id":"N1","claimant":"Moth","files":["aa"]`),
+    upload_line("03-04", "bob", "art", "cc", "title.png", replace: "true"),
+    line("03-05", "notice", `"id":"N2","claimant":"Reed","files":["bb","cc"]`),
+  ]
+  expected = """
+    As of 2026-03-05
+
+    Hidden files:
+      aa: no return date
+        notice N1 from Moth: unanswered
+        in art as title.png
+      bb: no return date
+        notice N2 from Reed: unanswered
+      cc: no return date
+        notice N2 from Reed: unanswered
+        in art as title.png
+
+    Hidden packs:
+      art: no return date (holds aa, cc)
+
+    Packs that may be shown: none
+
+    Uploaders:
+      ann: warned, 1 strike (N1)
+      bob: warned, 1 strike (N2)
+
+    Replies with no effect: none
+    """
+  expect_report(lines, "--on 2026-03-05", expected)
+}
