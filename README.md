@@ -190,7 +190,7 @@ memory.
 **Single answers**
 
 - `is_file_hidden` and `file_visibility` fail exactly when the archive has a hash, and the one that
-  they're given has another length. It's only tested that they pass on an upload's mistake.
+  they're given has another length. It's only tested that an upload would get the same mistake.
 - `is_file_hidden`, `is_pack_hidden` and `is_pack_empty` follow the same rules as the report.
 - `file_visibility` and `pack_visibility` never call a hidden file or pack `shown`, and give its
   exact return day. It's only tested that they say `shown` for the rest, rather than `hidden_until`
