@@ -7,6 +7,7 @@ import ./src/archive
 import ./src/contents
 import ./src/events
 import ./src/history
+import ./src/mistakes
 import ./src/names
 import ./src/policy
 import ./src/printing
@@ -38,7 +39,7 @@ pub type Hashes = events.Hashes
 
 pub type Archive = archive.Archive
 pub type Contents = contents.Contents
-pub type Mistake = archive.Mistake
+pub type Mistake = mistakes.Mistake
 pub type IgnoredReply = archive.IgnoredReply
 pub type Reason = archive.Reason
 pub type IgnoredRemoval = archive.IgnoredRemoval

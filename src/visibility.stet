@@ -1,6 +1,7 @@
 // When a file or a pack may be shown, if nothing more happens.
 import time { Date }
-import ./archive { Archive, Mistake }
+import ./archive { Archive }
+import ./mistakes { Mistake }
 import ./names { Hash, NoticeId, Pack }
 import ./stages { Stage }
 

@@ -1,0 +1,67 @@
+// Answers a question about one claim, file or pack.
+part of archive
+
+// Returns none if that notice didn't name that file.
+pub fn Archive.stage(self, notice: NoticeId, hash: Hash) -> Stage? {
+  (try @claims.get(hash)).get(notice)
+}
+
+// Fails for a hash of another length than the archive's, as an upload of it would.
+pub fn Archive.is_file_hidden(self, hash: Hash) -> Bool fails Mistake {
+  claim succeeds == @fits(hash)
+  claim if succeeds { result == @is_claimed_on(hash, @today) }
+
+  @check_length(hash)
+  @has_open_claim(hash)
+}
+
+// This is for the archive's own hashes. A caller's goes through `is_file_hidden`.
+internal fn Archive.has_open_claim(self, hash: Hash) -> Bool {
+  claim result == @is_claimed_on(hash, @today)
+
+  claims = @claims.get(hash) else return false
+  claims.any((_, stage) => stage.is_open(@today))
+}
+
+// No claim can name a hash of another length, so its file would always seem free to show.
+internal fn Archive.check_length(self, hash: Hash) fails Mistake {
+  claim succeeds == @fits(hash)
+  claim if fails mistake {
+    mistake is :wrong_hash_length(given, wanted) and given == hash and @hash_digits == wanted
+  }
+
+  expected = @hash_digits else return
+  if hash.digits() != expected { fail Mistake.wrong_hash_length(hash, expected) }
+}
+
+pub fn Archive.is_pack_hidden(self, pack: Pack) -> Bool {
+  claim result == @hides_pack(pack)
+
+  contents = @packs.get(pack) else return false
+  proof contents.each_stands()
+
+  // A file may have many uploads and many claims, so its claims are looked at only once.
+  var cleared = Set<Hash>()
+  for at, stay in contents.stays {
+    invariant every seen in contents.stays[..at] {
+      if seen.stands() { not @is_claimed_on(seen.hash, @today) }
+    }
+
+    invariant every hash: Hash {
+      if cleared.has(hash) { not @is_claimed_on(hash, @today) }
+    }
+
+    if not stay.stands() or not @claims.has(stay.hash) or cleared.has(stay.hash) { continue }
+    if @has_open_claim(stay.hash) { return true }
+    cleared.add(stay.hash)
+  }
+
+  false
+}
+
+// Says whether a pack has had uploads, and all of them have been taken out.
+pub fn Archive.is_pack_empty(self, pack: Pack) -> Bool {
+  claim result == (@packs.has(pack) and every hash: Hash { not @holds(pack, hash) })
+
+  @packs.get(pack) is some(contents) and contents.is_empty()
+}
