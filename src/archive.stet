@@ -1,14 +1,15 @@
 // An archive's files, packs and claims, as they stand on one day.
 import time { Date }
 import ./contents { Contents, RemovalReason }
-import ./events { Action, Event, Hashes, Notice, Upload, Withdrawal }
-import ./mistakes { Mistake }
+import ./events { Action, CourtFiling, Event, Hashes, Notice, Upload, Withdrawal }
+import ./mistakes { Mistake, check_length }
 import ./names { Hash, NoticeId, Pack, Uploader }
 import ./policy { Policy }
 import ./stages { Reply, Stage }
 import ./uploads { UploadLog }
 
-part archive/packs, archive/notices, archive/replies, archive/answers, archive/rules, archive/terms
+part archive/checks, archive/packs, archive/notices, archive/replies, archive/answers
+part archive/rules, archive/terms
 
 // Claims are kept by file and never by pack, so a new pack has nothing to copy or to miss.
 pub type Archive {
@@ -212,17 +213,20 @@ pub fn Archive.record(edit self, event: Event) fails Mistake {
     }
   }
 
-  if event.date < @today { fail Mistake.out_of_order(event.date, @today) }
+  effective = @check(event)
+  @today = event.date
   match event.action {
-    :upload(upload) => @add_upload(upload, event.date)
+    :upload(upload) => @add_upload(upload)
     :notice(notice) => @add_notice(notice)
-    :counter_notice(counter) => @add_reply(event, :counter_notice, counter.notice, counter.files)
-    :withdrawal(withdrawal) => @add_reply(event, :withdrawal, withdrawal.notice, withdrawal.files)
-    :suit(filing) => @add_reply(event, :suit, filing.notice, filing.files)
-    :judgment(filing) => @add_reply(event, :judgment, filing.notice, filing.files)
-    :dismissal(filing) => @add_reply(event, :dismissal, filing.notice, filing.files)
-    :removal(sent) => @add_removal(event.date, sent.uploader, sent.pack, sent.hash, sent.name)
-    :staff_removal(sent) => @add_removal(event.date, none, sent.pack, sent.hash, sent.name)
+    :counter_notice(counter) =>
+      @add_reply(event, :counter_notice, counter.notice, counter.files, effective)
+    :withdrawal(withdrawal) =>
+      @add_reply(event, :withdrawal, withdrawal.notice, withdrawal.files, effective)
+    :suit(filing) => @add_reply(event, :suit, filing.notice, filing.files, effective)
+    :judgment(filing) => @add_reply(event, :judgment, filing.notice, filing.files, effective)
+    :dismissal(filing) => @add_reply(event, :dismissal, filing.notice, filing.files, effective)
+    :removal(sent) => @add_removal(sent.uploader, sent.pack, sent.hash, sent.name)
+    :staff_removal(sent) => @add_removal(none, sent.pack, sent.hash, sent.name)
   }
 
   prove if event.action is not :notice(_) | :suit(_) | :judgment(_) {
@@ -230,6 +234,4 @@ pub fn Archive.record(edit self, event: Event) fails Mistake {
       if day >= event.date and @is_open(id, hash, day) { (old self).is_open(id, hash, day) }
     }
   }
-
-  @today = event.date
 }

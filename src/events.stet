@@ -59,7 +59,9 @@ pub spec fn Action.is_about(self, id: NoticeId, hash: Hash) -> Bool {
   }
 }
 
-// Says whether an event brings a hash into the history. A reply only refers to earlier ones.
+// Says whether an event brings a hash into the history, which must then have the archive's length.
+// A reply brings none. A file that it lists is either one of its notice's, or gets no claim from
+// it.
 pub spec fn Action.brings(self, hash: Hash) -> Bool {
   match self {
     :upload(upload) => upload.hash == hash

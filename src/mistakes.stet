@@ -27,3 +27,15 @@ Mistake is Shown {
     }
   }
 }
+
+// No claim can name a hash of another length than the archive's, so its file would always seem free
+// to show. Nothing is expected until the archive has its first hash.
+pub fn check_length(hash: Hash, expected: Size?) fails Mistake {
+  claim succeeds == (expected is none or expected == hash.digits())
+  claim if fails mistake {
+    mistake is :wrong_hash_length(given, wanted) and given == hash and expected == wanted
+  }
+
+  digits = expected else return
+  if hash.digits() != digits { fail Mistake.wrong_hash_length(hash, digits) }
+}

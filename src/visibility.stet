@@ -1,7 +1,7 @@
 // When a file or a pack may be shown, if nothing more happens.
 import time { Date }
 import ./archive { Archive }
-import ./mistakes { Mistake }
+import ./mistakes { Mistake, check_length }
 import ./names { Hash, NoticeId, Pack }
 import ./stages { Stage }
 
@@ -46,7 +46,7 @@ pub fn of_file(archive: Archive, hash: Hash) -> Visibility fails Mistake {
     }
   }
 
-  archive.check_length(hash)
+  check_length(hash, archive.hash_digits)
   forecast(archive, hash)
 }
 

@@ -11,7 +11,7 @@ pub fn Archive.is_file_hidden(self, hash: Hash) -> Bool fails Mistake {
   claim succeeds == @fits(hash)
   claim if succeeds { result == @is_claimed_on(hash, @today) }
 
-  @check_length(hash)
+  check_length(hash, @hash_digits)
   @has_open_claim(hash)
 }
 
@@ -21,17 +21,6 @@ internal fn Archive.has_open_claim(self, hash: Hash) -> Bool {
 
   claims = @claims.get(hash) else return false
   claims.any((_, stage) => stage.is_open(@today))
-}
-
-// No claim can name a hash of another length, so its file would always seem free to show.
-internal fn Archive.check_length(self, hash: Hash) fails Mistake {
-  claim succeeds == @fits(hash)
-  claim if fails mistake {
-    mistake is :wrong_hash_length(given, wanted) and given == hash and @hash_digits == wanted
-  }
-
-  expected = @hash_digits else return
-  if hash.digits() != expected { fail Mistake.wrong_hash_length(hash, expected) }
 }
 
 pub fn Archive.is_pack_hidden(self, pack: Pack) -> Bool {

@@ -2,51 +2,36 @@
 part of archive
 
 fn Archive.add_notice(edit self, notice: Notice) {
-  spec length = old @hash_digits else notice.files[0].digits()
-
-  claim if fails { identical(self, old self) } else { @hash_digits == length }
-  claim succeeds
-    == (not (old @notices).has(notice.id)
-      and every hash in notice.files { hash.digits() == length })
-  claim if fails mistake {
-    match mistake {
-      :repeated_notice(id) => id == notice.id and @notices.has(id)
-      :wrong_hash_length(hash, wanted) =>
-        wanted == length and notice.files.has(hash) and hash.digits() != length
-      else => false
-    }
+  proved require not @notices.has(notice.id)
+  proved require every hash in notice.files {
+    hash.digits() == (@hash_digits else notice.files[0].digits())
   }
 
+  claim @hash_digits == (old @hash_digits else notice.files[0].digits())
   claim every id: NoticeId, hash: Hash {
     @stage(id, hash)
-      == if succeeds and id == notice.id and notice.files.has(hash) {
+      == if id == notice.id and notice.files.has(hash) {
         some(Stage.noticed)
       } else {
         (old self).stage(id, hash)
       }
   }
 
-  claim if succeeds {
-    every id: NoticeId {
-      @notices.get(id) == if id == notice.id { some(notice) } else { (old @notices).get(id) }
-    }
+  claim every id: NoticeId {
+    @notices.get(id) == if id == notice.id { some(notice) } else { (old @notices).get(id) }
   }
 
-  claim if succeeds {
-    every who: Uploader, id: NoticeId, hash: Hash {
-      @counts(who, id, hash)
-        == if id == notice.id {
-          notice.files.has(hash)
-            and any pack: Pack, name: Text { (old self).stands(who, pack, hash, name) }
-        } else {
-          (old self).counts(who, id, hash)
-        }
-    }
+  claim every who: Uploader, id: NoticeId, hash: Hash {
+    @counts(who, id, hash)
+      == if id == notice.id {
+        notice.files.has(hash)
+          and any pack: Pack, name: Text { (old self).stands(who, pack, hash, name) }
+      } else {
+        (old self).counts(who, id, hash)
+      }
   }
 
-  if @notices.has(notice.id) { fail Mistake.repeated_notice(notice.id) }
-
-  @hash_digits = @common_length(notice.files)
+  @hash_digits = notice.files[0].digits()
   prove every pack: Pack {
     if @packs.get(pack) is some(contents) { contents.is_ready_for(@notices.size) }
   } by {
@@ -93,27 +78,4 @@ fn Archive.add_notice(edit self, notice: Notice) {
     @stood_at(who, notice.id, hash)
       == any pack: Pack, name: Text { (old self).stands(who, pack, hash, name) }
   }
-}
-
-// Returns the length that every hash in the history has to have, and fails unless these do.
-fn Archive.common_length(self, hashes: Hashes) -> Size {
-  spec length = @hash_digits else hashes[0].digits()
-
-  claim if succeeds {
-    result == length and every hash in hashes { hash.digits() == length }
-  }
-
-  claim if fails mistake {
-    mistake is :wrong_hash_length(hash, wanted)
-      and wanted == length
-      and hashes.has(hash)
-      and hash.digits() != length
-  }
-
-  expected = @hash_digits else hashes[0].digits()
-  for hash in hashes {
-    if hash.digits() != expected { fail Mistake.wrong_hash_length(hash, expected) }
-  }
-
-  expected
 }

@@ -1,23 +1,17 @@
 // Records the events that change a pack, which are uploads and removals.
 part of archive
 
-fn Archive.add_upload(edit self, upload: Upload, date: Date) {
-  proved require @today <= date
-  spec event = Event { date, action: :upload(upload) }
+fn Archive.add_upload(edit self, upload: Upload) {
+  proved require @fits(upload.hash)
+  spec event = Event { date: old @today, action: :upload(upload) }
 
-  claim if fails { identical(self, old self) }
-  claim succeeds == event.action.has_hashes_of(old @hash_digits)
-  claim if succeeds {
-    @holds(upload.pack, upload.hash) and @has_uploaded(upload.uploader, upload.hash)
-  }
+  claim moves_files(old self, event, self)
+  claim judges(old self, event, self)
+  claim keeps_owners(old self, event, self)
+  claim adds_uploader(old self, upload, @today, self)
 
-  claim if succeeds { moves_files(old self, event, self) }
-  claim if succeeds { judges(old self, event, self) }
-  claim if succeeds { keeps_owners(old self, event, self) }
-  claim if succeeds { adds_uploader(old self, upload, date, self) }
-
-  @hash_digits = @common_length([upload.hash])
-  @add_uploader(upload.uploader, upload.hash, date)
+  @hash_digits = upload.hash.digits()
+  @add_uploader(upload.uploader, upload.hash)
   @add_to_pack(upload)
 }
 
@@ -57,13 +51,11 @@ fn Archive.add_to_pack(edit self, upload: Upload) {
   }
 }
 
-fn Archive.add_uploader(edit self, uploader: Uploader, hash: Hash, date: Date) {
-  proved require @today <= date
-
+fn Archive.add_uploader(edit self, uploader: Uploader, hash: Hash) {
   claim every who: Uploader, file: Hash {
     @first_upload(who, file)
       == if who == uploader and file == hash {
-        some((old self).first_upload(who, file) else date)
+        some((old self).first_upload(who, file) else @today)
       } else {
         (old self).first_upload(who, file)
       }
@@ -74,30 +66,22 @@ fn Archive.add_uploader(edit self, uploader: Uploader, hash: Hash, date: Date) {
       == ((old self).counts(who, id, file)
         or (who == uploader
           and file == hash
-          and @is_open(id, file, date)
+          and @is_open(id, file, @today)
           and @stage(id, file) is not some(:withdrawn(_))))
   }
 
   edit uploaders = @uploaders.get_or_insert(hash, Map())
-  if not uploaders.has(uploader) { uploaders[uploader] = date }
+  if not uploaders.has(uploader) { uploaders[uploader] = @today }
 
   if @claims.has(hash) {
-    @uploads.get_or_insert(hash, UploadLog()).add(uploader, date)
+    @uploads.get_or_insert(hash, UploadLog()).add(uploader, @today)
   }
-
-  @today = date  // A log can't be ahead of its archive.
 }
 
 // The staff's removals have no sender.
-fn Archive.add_removal(
-  edit self,
-  date: Date,
-  sender: Uploader?,
-  pack: Pack,
-  hash: Hash?,
-  name: Text?,
-) {
-  claim if fails { identical(self, old self) }
+fn Archive.add_removal(edit self, sender: Uploader?, pack: Pack, hash: Hash?, name: Text?) {
+  proved require @packs.has(pack)
+
   claim identical(self, Archive { ..old self, packs: @packs, ignored_removals: @ignored_removals })
   claim keeps_past(old self, self)
   claim counts_the_same(old self, self)
@@ -105,18 +89,21 @@ fn Archive.add_removal(
   claim every who: Uploader, other: Pack, file: Hash, called: Text {
     @stands(who, other, file, called)
       == ((old self).stands(who, other, file, called)
-        and not (succeeds
-          and other == pack
+        and not (other == pack
           and (hash else file) == file
           and (name else called) == called
           and (sender is none or sender == who or sender == @owner(pack))))
   }
 
-  if not @packs.has(pack) { fail Mistake.unknown_pack(pack) }
-  if hash is some(given) { _ = @common_length([given]) }
-
   if @packs[pack].remove(sender, hash, name, @notices.size) is some(reason) {
-    @ignored_removals.push(IgnoredRemoval { date, uploader: sender, pack, hash, name, reason })
+    @ignored_removals.push(IgnoredRemoval {
+      date: @today,
+      uploader: sender,
+      pack,
+      hash,
+      name,
+      reason,
+    })
   }
 
   prove every who: Uploader, other: Pack, file: Hash, called: Text {

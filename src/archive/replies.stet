@@ -1,8 +1,15 @@
 // Records a counter notice, a withdrawal or a court filing, which move claims.
 part of archive
 
-fn Archive.add_reply(edit self, event: Event, reply: Reply, notice: NoticeId, listed: Hashes?) {
-  proved require @today <= event.date and match event.action {
+fn Archive.add_reply(
+  edit self,
+  event: Event,
+  reply: Reply,
+  notice: NoticeId,
+  listed: Hashes?,
+  effective: Date,
+) {
+  proved require @today == event.date and match event.action {
     :upload(_) | :notice(_) | :removal(_) | :staff_removal(_) => false
     :counter_notice(sent) =>
       reply is :counter_notice and notice == sent.notice and listed == sent.files
@@ -12,42 +19,25 @@ fn Archive.add_reply(edit self, event: Event, reply: Reply, notice: NoticeId, li
     :dismissal(sent) => reply is :dismissal and notice == sent.notice and listed == sent.files
   }
 
-  claim if fails { identical(self, old self) }
-  claim succeeds
-    == ((old self).names_all(notice, if reply.is_filing() { listed } else { none })
-      and (reply is not :counter_notice or @policy.return_day(event.date) is not none))
-
-  claim if fails mistake {
-    match mistake {
-      :unknown_notice(id) => id == notice and not @notices.has(id)
-      :file_not_in_notice(id, hash) => reply.is_filing()
-        and id == notice
-        and events.covers(listed, hash)
-        and (old self).stage(id, hash) is none
-      :endless_wait => reply is :counter_notice and @policy.return_day(event.date) is none
-      else => false
-    }
+  proved require @notices.has(notice)
+  proved require if reply is :counter_notice {
+    @policy.return_day(event.date) == effective
+  } else {
+    effective == event.date
   }
 
   claim keeps_verdicts(old self, self)
   claim every id: NoticeId, hash: Hash {
     @stage(id, hash)
-      == if succeeds
-          and event.action.is_about(id, hash)
-          and (old self).stage(id, hash) is some(was) {
-            some((old self).next_stage(was, event, hash) else was)
-          } else {
-            (old self).stage(id, hash)
-          }
+      == if event.action.is_about(id, hash) and (old self).stage(id, hash) is some(was) {
+        some((old self).next_stage(was, event, hash) else was)
+      } else {
+        (old self).stage(id, hash)
+      }
   }
 
-  files = @files_in_reply(reply, notice, listed)
+  files = Set.of(listed else @notices[notice].files)
   is_listed = listed is not none
-  effective = if reply is :counter_notice {
-    @policy.return_day(event.date) else fail Mistake.endless_wait
-  } else {
-    event.date
-  }
 
   // The reply names just the claims that the loop visits.
   prove every id: NoticeId, hash: Hash {
@@ -91,7 +81,7 @@ fn Archive.add_reply(edit self, event: Event, reply: Reply, notice: NoticeId, li
 
     objection = @objection_to_sender(event.action, hash)
     if objection is none and stage.after(reply, effective, is_listed) is some(next) {
-      @move_claim(notice, hash, stage, next, event.date)
+      @move_claim(notice, hash, stage, next)
     } else {
       reason = objection else :wrong_stage(stage)
       @ignored.push(IgnoredReply { date: event.date, reply, notice, hash, reason })
@@ -99,8 +89,8 @@ fn Archive.add_reply(edit self, event: Event, reply: Reply, notice: NoticeId, li
   }
 }
 
-fn Archive.move_claim(edit self, id: NoticeId, hash: Hash, stage: Stage, next: Stage, date: Date) {
-  proved require @today <= date and @stage(id, hash) == stage and stage is not :withdrawn(_)
+fn Archive.move_claim(edit self, id: NoticeId, hash: Hash, stage: Stage, next: Stage) {
+  proved require @stage(id, hash) == stage and stage is not :withdrawn(_)
 
   claim every other: NoticeId, file: Hash {
     @stage(other, file)
@@ -111,7 +101,7 @@ fn Archive.move_claim(edit self, id: NoticeId, hash: Hash, stage: Stage, next: S
 
   @claims[hash][id] = next
   if next is :withdrawn(_) { return }  // It will never strike anyone again.
-  if edit @uploads.get(hash) is some(log) { log.move_claim(id, stage, next, date) }
+  if edit @uploads.get(hash) is some(log) { log.move_claim(id, stage, next, @today) }
 }
 
 // Says whether just the same uploads count as before, apart from those under a withdrawn claim.
@@ -129,32 +119,6 @@ fn Archive.objection_to_sender(self, action: Action, hash: Hash) -> Reason? {
       :not_the_claimant
     else => none
   }
-}
-
-// Returns the files that a reply is about. A court filing fails unless its notice named them all,
-// since ignoring a slip there could show a claimed file.
-fn Archive.files_in_reply(self, reply: Reply, id: NoticeId, listed: Hashes?) -> Set<Hash> {
-  claim succeeds == @names_all(id, if reply.is_filing() { listed } else { none })
-  claim if fails mistake {
-    match mistake {
-      :unknown_notice(named) => named == id and not @notices.has(id)
-      :file_not_in_notice(named, hash) => reply.is_filing()
-        and named == id
-        and events.covers(listed, hash)
-        and @stage(id, hash) is none
-      else => false
-    }
-  }
-
-  notice = @notices.get(id) else fail Mistake.unknown_notice(id)
-  files = Set.of(listed else notice.files)
-  if not reply.is_filing() { return files }
-
-  for hash in files {
-    if @stage(id, hash) is none { fail Mistake.file_not_in_notice(id, hash) }
-  }
-
-  files
 }
 
 fn Archive.has_uploaded(self, uploader: Uploader, hash: Hash) -> Bool {
