@@ -3,7 +3,7 @@ import time { Date }
 import ./contents { Contents, RemovalReason }
 import ./events { Action, CourtFiling, Event, Hashes, Notice, Upload, Withdrawal }
 import ./mistakes { Mistake, check_length }
-import ./names { Hash, NoticeId, Pack, Uploader }
+import ./names { Claimant, Hash, NoticeId, Pack, Uploader }
 import ./policy { Policy }
 import ./stages { Reply, Stage }
 import ./uploads { UploadLog }
@@ -218,13 +218,13 @@ pub fn Archive.record(edit self, event: Event) fails Mistake {
   match event.action {
     :upload(upload) => @add_upload(upload)
     :notice(notice) => @add_notice(notice)
-    :counter_notice(counter) =>
-      @add_reply(event, :counter_notice, counter.notice, counter.files, effective)
-    :withdrawal(withdrawal) =>
-      @add_reply(event, :withdrawal, withdrawal.notice, withdrawal.files, effective)
-    :suit(filing) => @add_reply(event, :suit, filing.notice, filing.files, effective)
-    :judgment(filing) => @add_reply(event, :judgment, filing.notice, filing.files, effective)
-    :dismissal(filing) => @add_reply(event, :dismissal, filing.notice, filing.files, effective)
+    :counter_notice(sent) =>
+      @add_reply(:counter_notice, :uploader(sent.uploader), sent.notice, sent.files, effective)
+    :withdrawal(sent) =>
+      @add_reply(:withdrawal, :claimant(sent.claimant), sent.notice, sent.files, effective)
+    :suit(sent) => @add_reply(:suit, :court, sent.notice, sent.files, effective)
+    :judgment(sent) => @add_reply(:judgment, :court, sent.notice, sent.files, effective)
+    :dismissal(sent) => @add_reply(:dismissal, :court, sent.notice, sent.files, effective)
     :removal(sent) => @add_removal(sent.uploader, sent.pack, sent.hash, sent.name)
     :staff_removal(sent) => @add_removal(none, sent.pack, sent.hash, sent.name)
   }

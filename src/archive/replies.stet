@@ -1,59 +1,38 @@
 // Records a counter notice, a withdrawal or a court filing, which move claims.
 part of archive
 
+type Sender = uploader(read Uploader) | claimant(read Claimant) | court
+
+// `listed` is none for a reply that covers its whole notice.
 fn Archive.add_reply(
   edit self,
-  event: Event,
   reply: Reply,
+  sender: Sender,
   notice: NoticeId,
   listed: Hashes?,
   effective: Date,
 ) {
-  proved require @today == event.date and match event.action {
-    :upload(_) | :notice(_) | :removal(_) | :staff_removal(_) => false
-    :counter_notice(sent) =>
-      reply is :counter_notice and notice == sent.notice and listed == sent.files
-    :withdrawal(sent) => reply is :withdrawal and notice == sent.notice and listed == sent.files
-    :suit(sent) => reply is :suit and notice == sent.notice and listed == sent.files
-    :judgment(sent) => reply is :judgment and notice == sent.notice and listed == sent.files
-    :dismissal(sent) => reply is :dismissal and notice == sent.notice and listed == sent.files
-  }
-
   proved require @notices.has(notice)
-  proved require if reply is :counter_notice {
-    @policy.return_day(event.date) == effective
-  } else {
-    effective == event.date
-  }
 
   claim keeps_verdicts(old self, self)
   claim every id: NoticeId, hash: Hash {
     @stage(id, hash)
-      == if event.action.is_about(id, hash) and (old self).stage(id, hash) is some(was) {
-        some((old self).next_stage(was, event, hash) else was)
-      } else {
-        (old self).stage(id, hash)
-      }
+      == if id == notice
+          and events.covers(listed, hash)
+          and (old self).stage(id, hash) is some(was)
+          and (old self).objection_to(sender, notice, hash) is none {
+            some(was.after(reply, effective, listed is not none) else was)
+          } else {
+            (old self).stage(id, hash)
+          }
   }
 
   files = Set.of(listed else @notices[notice].files)
   is_listed = listed is not none
 
   // The reply names just the claims that the loop visits.
-  prove every id: NoticeId, hash: Hash {
-    if @stage(id, hash) is not none {
-      event.action.is_about(id, hash) == (id == notice and files.has(hash))
-    }
-  }
-
-  // The loop does to each what the reply should.
-  prove every hash: Hash, stage: Stage {
-    @next_stage(stage, event, hash)
-      == if @objection_to_sender(event.action, hash) is none {
-        stage.after(reply, effective, is_listed)
-      } else {
-        none
-      }
+  prove every hash: Hash {
+    if @stage(notice, hash) is not none { events.covers(listed, hash) == files.has(hash) }
   }
 
   for hash in files {
@@ -62,29 +41,25 @@ fn Archive.add_reply(
       if id == notice
           and files.has(file)
           and not _rest.has(file)
-          and (old self).stage(id, file) is some(was) {
-        @stage(id, file)
-          == if (old self).objection_to_sender(event.action, file) is none {
-            was.after(reply, effective, is_listed) else was
-          } else {
-            was
-          }
+          and (old self).stage(id, file) is some(was)
+          and (old self).objection_to(sender, notice, file) is none {
+        @stage(id, file) == (was.after(reply, effective, is_listed) else was)
       } else {
         @stage(id, file) == (old self).stage(id, file)
       }
     }
 
     stage = @stage(notice, hash) else {
-      @ignored.push(IgnoredReply { date: event.date, reply, notice, hash, reason: :not_in_notice })
+      @ignored.push(IgnoredReply { date: @today, reply, notice, hash, reason: :not_in_notice })
       continue
     }
 
-    objection = @objection_to_sender(event.action, hash)
+    objection = @objection_to(sender, notice, hash)
     if objection is none and stage.after(reply, effective, is_listed) is some(next) {
       @move_claim(notice, hash, stage, next)
     } else {
       reason = objection else :wrong_stage(stage)
-      @ignored.push(IgnoredReply { date: event.date, reply, notice, hash, reason })
+      @ignored.push(IgnoredReply { date: @today, reply, notice, hash, reason })
     }
   }
 }
@@ -112,12 +87,16 @@ spec fn keeps_verdicts(before: Archive, after: Archive) -> Bool {
   }
 }
 
-fn Archive.objection_to_sender(self, action: Action, hash: Hash) -> Reason? {
-  match action {
-    :counter_notice(counter) if not @has_uploaded(counter.uploader, hash) => :not_an_uploader
-    :withdrawal(withdrawal) if withdrawal.claimant != @notices[withdrawal.notice].claimant =>
+// Returns why this sender may not reply to a claim, or none if they may.
+fn Archive.objection_to(self, sender: Sender, notice: NoticeId, hash: Hash) -> Reason? {
+  match sender {
+    :uploader(uploader) => if @has_uploaded(uploader, hash) { none } else { :not_an_uploader }
+    :claimant(claimant) => if claimant == @notices[notice].claimant {
+      none
+    } else {
       :not_the_claimant
-    else => none
+    }
+    :court => none
   }
 }
 
