@@ -108,110 +108,20 @@ pub fn Archive.record(edit self, event: Event) fails Mistake {
   claim if fails mistake { (old self).is_mistake_in(event, mistake) }
   claim succeeds == (old self).is_valid(event)
 
-  // An event touches no claim but those that it names.
-  claim every id: NoticeId, hash: Hash {
-    if not event.action.is_about(id, hash) { @stage(id, hash) == (old self).stage(id, hash) }
-  }
-
-  // An upload always reaches its own pack.
-  claim if event.action is :upload(upload)
-      and event.date >= old @today
-      and event.action.has_hashes_of(old @hash_digits) {
-    succeeds and @holds(upload.pack, upload.hash) and @has_uploaded(upload.uploader, upload.hash)
-  }
-
-  // The first hash sets the length of all the rest.
-  claim if succeeds {
-    @hash_digits == (old @hash_digits else event.action.hash_digits())
-  }
-
-  // Only an upload or a removal changes the packs, only an upload the uploaders, and only a notice
-  // the notices.
-  claim if event.action is not :upload(_) | :removal(_) | :staff_removal(_) {
-    identical(@packs, old @packs)
-  }
-
-  claim if event.action is not :upload(_) { identical(@uploaders, old @uploaders) }
-  claim if event.action is not :notice(_) { identical(@notices, old @notices) }
-
-  // Only an upload makes a pack, and its sender owns it for good.
+  // What an event changes. src/archive/rules.stet gives each of these rules.
+  claim if succeeds { keeps_to_its_kind(old self, event, self) }
+  claim if succeeds { sets_hash_length(old self, event, self) }
   claim if succeeds { keeps_owners(old self, event, self) }
-
-  // An upload stands from its line until a removal or a replacement takes it out, and nothing else
-  // stands.
   claim if succeeds { moves_files(old self, event, self) }
+  claim if succeeds { adds_uploader(old self, event, self) }
+  claim if succeeds { adds_notice(old self, event, self) }
+  claim if succeeds { moves_claims(old self, event, self) }
+  claim if succeeds { counts_earning_uploads(old self, event, self) }
 
-  // An upload makes just its sender an uploader of just its file, and keeps the day of their first
-  // upload.
-  claim if succeeds and event.action is :upload(upload) {
-    adds_uploader(old self, upload, event.date, self)
-  }
-
-  // An upload counts under a claim if it stood at the notice, or came while the claim was open.
-  // That is settled at its line or the notice's, and only a withdrawal undoes it.
-  claim if succeeds { judges(old self, event, self) }
-
-  // A notice is kept as it was sent, and replaces no other.
-  claim if succeeds and event.action is :notice(notice) {
-    not (old @notices).has(notice.id) and every id: NoticeId {
-      @notices.get(id) == if id == notice.id { some(notice) } else { (old @notices).get(id) }
-    }
-  }
-
-  // A new notice always opens a claim against each of its files.
-  claim if event.action is :notice(notice)
-      and event.date >= old @today
-      and not (old @notices).has(notice.id)
-      and event.action.has_hashes_of(old @hash_digits) {
-    succeeds and every hash in notice.files { @stage(notice.id, hash) == Stage.noticed }
-  }
-
-  // A reply from the right sender moves each claim that it names, and one from anyone else doesn't.
-  claim if succeeds {
-    every id: NoticeId, hash: Hash {
-      if event.action.is_about(id, hash) and (old self).stage(id, hash) is some(stage) {
-        @stage(id, hash) == ((old self).next_stage(stage, event, hash) else stage)
-      }
-    }
-  }
-
-  // The claimant can always withdraw a whole notice, and that leaves none of its claims standing.
-  claim if event.action is :withdrawal(withdrawal)
-      and withdrawal.files is none
-      and event.date >= old @today
-      and (old self).is_claimant(withdrawal) {
-    succeeds and every hash: Hash {
-      @stage(withdrawal.notice, hash) is none | some(:withdrawn(_))
-    }
-  }
-
-  // Nothing that an uploader can do, even a counter notice, puts a hidden file back on the spot.
-  claim if event.action is :upload(_) | :counter_notice(_) | :removal(_) {
-    every hash: Hash {
-      if (old self).is_claimed_on(hash, event.date) { @is_claimed_on(hash, event.date) }
-    }
-  }
-
-  // A claim loses none of the days that it would have been open, without good cause.
-  claim every id: NoticeId, hash: Hash, day: Date {
-    if (old self).is_open(id, hash, day) and not @is_open(id, hash, day) {
-      event.action.is_about(id, hash) and (old self).may_end_by(event, id, hash, day)
-    }
-  }
-
-  // Only a notice, a suit or a judgment can hide a file on a day when it would have been shown.
-  claim if event.action is not :notice(_) | :suit(_) | :judgment(_) {
-    every hash: Hash, day: Date {
-      if day >= event.date and @is_claimed_on(hash, day) { (old self).is_claimed_on(hash, day) }
-    }
-  }
-
-  // Nothing reopens a withdrawn claim, so its strike can't come back.
-  claim every id: NoticeId, hash: Hash {
-    if (old self).stage(id, hash) is some(:withdrawn(day)) {
-      @stage(id, hash) == Stage.withdrawn(day)
-    }
-  }
+  // The harm that no event may do.
+  claim ends_claims_only_for_cause(old self, event, self)
+  claim hides_files_only_for_cause(old self, event, self)
+  claim keeps_withdrawals(old self, self)
 
   effective = @check(event)
   @today = event.date

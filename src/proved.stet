@@ -2,7 +2,7 @@
 // real calls, on any archive and any events that follow. They're here to be proved, and not run.
 import time { Date }
 import ./archive { Archive }
-import ./events { Event, Upload }
+import ./events { Event, Upload, Withdrawal }
 import ./names { Hash, NoticeId, Pack, Uploader }
 import ./plain_replay { archive_after, owner_in }
 import ./policy { Policy }
@@ -214,6 +214,18 @@ spec fn has_earned(policy: Policy, events: [Event], uploader: Uploader, id: Noti
       and any hash: Hash { archive.is_earned_by(last, uploader, id, hash) })
 }
 
+// The claimant can always withdraw a whole notice, and that leaves none of its claims standing.
+pub fn claimant_can_withdraw(before: Archive, withdrawal: Withdrawal, date: Date) -> Archive {
+  proved require before.notices.get(withdrawal.notice)?.claimant == withdrawal.claimant
+  proved require withdrawal.files is none and date >= before.today
+
+  claim succeeds and is_withdrawn(result, withdrawal.notice)
+
+  var archive = copy before
+  archive.record(Event { date, action: :withdrawal(withdrawal) })
+  archive
+}
+
 // Once all of a notice's claims are withdrawn, nobody ever has a strike from it again.
 pub fn strike_stays_removed(before: Archive, id: NoticeId, events: [Event], day: Date) -> Report {
   proved require before.notices.has(id) and is_withdrawn(before, id)
@@ -275,6 +287,21 @@ pub fn upload_is_safe(before: Archive, event: Event) -> Archive {
           else => false
         }
       }
+    }
+  }
+
+  var archive = copy before
+  archive.record(event)
+  archive
+}
+
+// Nothing that an uploader can do, even a counter notice, puts a hidden file back on the spot.
+pub fn uploader_cannot_restore(before: Archive, event: Event) -> Archive {
+  proved require event.action is :upload(_) | :counter_notice(_) | :removal(_)
+
+  claim if succeeds {
+    every hash: Hash {
+      if before.is_claimed_on(hash, event.date) { result.is_claimed_on(hash, event.date) }
     }
   }
 

@@ -6,9 +6,9 @@ fn Archive.add_upload(edit self, upload: Upload) {
   spec event = Event { date: old @today, action: :upload(upload) }
 
   claim moves_files(old self, event, self)
-  claim judges(old self, event, self)
+  claim counts_earning_uploads(old self, event, self)
   claim keeps_owners(old self, event, self)
-  claim adds_uploader(old self, upload, @today, self)
+  claim adds_uploader(old self, event, self)
 
   @hash_digits = upload.hash.digits()
   @add_uploader(upload.uploader, upload.hash)

@@ -14,7 +14,7 @@ fn Archive.add_reply(
 ) {
   proved require @notices.has(notice)
 
-  claim keeps_verdicts(old self, self)
+  claim keeps_counted_uploads(old self, self)
   claim every id: NoticeId, hash: Hash {
     @stage(id, hash)
       == if id == notice
@@ -36,7 +36,7 @@ fn Archive.add_reply(
   }
 
   for hash in files {
-    invariant keeps_verdicts(old self, self)
+    invariant keeps_counted_uploads(old self, self)
     invariant every id: NoticeId, file: Hash {
       if id == notice
           and files.has(file)
@@ -72,15 +72,16 @@ fn Archive.move_claim(edit self, id: NoticeId, hash: Hash, stage: Stage, next: S
       == if other == id and file == hash { some(next) } else { (old self).stage(other, file) }
   }
 
-  claim keeps_verdicts(old self, self)
+  claim keeps_counted_uploads(old self, self)
 
   @claims[hash][id] = next
   if next is :withdrawn(_) { return }  // It will never strike anyone again.
   if edit @uploads.get(hash) is some(log) { log.move_claim(id, stage, next, @today) }
 }
 
-// Says whether just the same uploads count as before, apart from those under a withdrawn claim.
-spec fn keeps_verdicts(before: Archive, after: Archive) -> Bool {
+// Says whether just the same uploads count toward strikes as before, apart from those under a
+// withdrawn claim.
+spec fn keeps_counted_uploads(before: Archive, after: Archive) -> Bool {
   every who: Uploader, id: NoticeId, hash: Hash {
     after.counts(who, id, hash)
       == (before.counts(who, id, hash) and after.stage(id, hash) is not some(:withdrawn(_)))

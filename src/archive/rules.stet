@@ -45,26 +45,29 @@ spec fn Archive.is_mistake_in(self, event: Event, mistake: Mistake) -> Bool {
   }
 }
 
-// Says whether each pack has the owner that it had, or else the sender of the upload that made it.
+// Only an upload or a removal changes the packs, only an upload the uploaders, and only a notice
+// the notices.
+spec fn keeps_to_its_kind(before: Archive, event: Event, after: Archive) -> Bool {
+  action = event.action
+  (action is :upload(_) | :removal(_) | :staff_removal(_) or identical(after.packs, before.packs))
+    and (action is :upload(_) or identical(after.uploaders, before.uploaders))
+    and (action is :notice(_) or identical(after.notices, before.notices))
+}
+
+// The first hash sets the length of all the rest.
+spec fn sets_hash_length(before: Archive, event: Event, after: Archive) -> Bool {
+  after.hash_digits == (before.hash_digits else event.action.hash_digits())
+}
+
+// Only an upload makes a pack, and its sender owns it for good.
 spec fn keeps_owners(before: Archive, event: Event, after: Archive) -> Bool {
   every pack: Pack {
     after.owner(pack) == (before.owner(pack) else event.action.adds_to(pack))
   }
 }
 
-// Says whether the only new first upload is this one, if its sender had none of its file.
-spec fn adds_uploader(before: Archive, upload: Upload, date: Date, after: Archive) -> Bool {
-  every uploader: Uploader, hash: Hash {
-    after.first_upload(uploader, hash)
-      == if uploader == upload.uploader and hash == upload.hash {
-        some(before.first_upload(uploader, hash) else date)
-      } else {
-        before.first_upload(uploader, hash)
-      }
-  }
-}
-
-// Says whether just the uploads stand that the event made, or that stood and weren't taken out.
+// An upload stands from its line until a removal or a replacement takes it out, and nothing else
+// stands.
 spec fn moves_files(before: Archive, event: Event, after: Archive) -> Bool {
   every who: Uploader, pack: Pack, hash: Hash, name: Text {
     after.stands(who, pack, hash, name)
@@ -74,8 +77,64 @@ spec fn moves_files(before: Archive, event: Event, after: Archive) -> Bool {
   }
 }
 
-// Says whether just the uploads count that did before the event, or that it made count.
-spec fn judges(before: Archive, event: Event, after: Archive) -> Bool {
+// An upload makes just its sender an uploader of just its file, and keeps the day of their first
+// upload.
+spec fn adds_uploader(before: Archive, event: Event, after: Archive) -> Bool {
+  :upload(upload) = event.action else return true
+  every uploader: Uploader, hash: Hash {
+    after.first_upload(uploader, hash)
+      == if uploader == upload.uploader and hash == upload.hash {
+        some(before.first_upload(uploader, hash) else event.date)
+      } else {
+        before.first_upload(uploader, hash)
+      }
+  }
+}
+
+// A notice is kept as it was sent, replaces no other, and opens a claim against each of its files.
+spec fn adds_notice(before: Archive, event: Event, after: Archive) -> Bool {
+  :notice(notice) = event.action else return true
+  opens_claims = every hash in notice.files { after.stage(notice.id, hash) == Stage.noticed }
+  opens_claims and not before.notices.has(notice.id) and every id: NoticeId {
+    after.notices.get(id) == if id == notice.id { some(notice) } else { before.notices.get(id) }
+  }
+}
+
+// An event touches no claim but those that it names. A reply from the right sender moves each of
+// those, and one from anyone else doesn't.
+spec fn moves_claims(before: Archive, event: Event, after: Archive) -> Bool {
+  every id: NoticeId, hash: Hash {
+    if not event.action.is_about(id, hash) {
+      after.stage(id, hash) == before.stage(id, hash)
+    } else if before.stage(id, hash) is some(stage) {
+      after.stage(id, hash) == (before.next_stage(stage, event, hash) else stage)
+    }
+  }
+}
+
+// What an event does to a claim that it names, or none if it should do nothing.
+spec fn Archive.next_stage(self, stage: Stage, event: Event, hash: Hash) -> Stage? {
+  match event.action {
+    :upload(_) | :notice(_) | :removal(_) | :staff_removal(_) => none
+    :counter_notice(counter) => if @has_uploaded(counter.uploader, hash) {
+      stage.after(:counter_notice, try @policy.return_day(event.date), is_listed: true)
+    } else {
+      none
+    }
+    :withdrawal(withdrawal) => if @is_claimant(withdrawal) {
+      stage.after(:withdrawal, event.date, withdrawal.files is not none)
+    } else {
+      none
+    }
+    :suit(filing) => stage.after(:suit, event.date, filing.files is not none)
+    :judgment(filing) => stage.after(:judgment, event.date, filing.files is not none)
+    :dismissal(filing) => stage.after(:dismissal, event.date, filing.files is not none)
+  }
+}
+
+// An upload counts toward a strike under a claim if it stood at the notice, or came while the claim
+// was open. That is settled at its line or the notice's, and only a withdrawal undoes it.
+spec fn counts_earning_uploads(before: Archive, event: Event, after: Archive) -> Bool {
   every who: Uploader, id: NoticeId, hash: Hash {
     after.counts(who, id, hash)
       == ((before.counts(who, id, hash) or before.is_earned_by(event, who, id, hash))
@@ -102,23 +161,12 @@ pub spec fn Archive.is_earned_by(
   }
 }
 
-// What an event does to a claim that it names, or none if it should do nothing.
-spec fn Archive.next_stage(self, stage: Stage, event: Event, hash: Hash) -> Stage? {
-  match event.action {
-    :upload(_) | :notice(_) | :removal(_) | :staff_removal(_) => none
-    :counter_notice(counter) => if @has_uploaded(counter.uploader, hash) {
-      stage.after(:counter_notice, try @policy.return_day(event.date), is_listed: true)
-    } else {
-      none
+// A claim loses none of the days that it would have been open, without good cause.
+spec fn ends_claims_only_for_cause(before: Archive, event: Event, after: Archive) -> Bool {
+  every id: NoticeId, hash: Hash, day: Date {
+    if before.is_open(id, hash, day) and not after.is_open(id, hash, day) {
+      event.action.is_about(id, hash) and before.may_end_by(event, id, hash, day)
     }
-    :withdrawal(withdrawal) => if @is_claimant(withdrawal) {
-      stage.after(:withdrawal, event.date, withdrawal.files is not none)
-    } else {
-      none
-    }
-    :suit(filing) => stage.after(:suit, event.date, filing.files is not none)
-    :judgment(filing) => stage.after(:judgment, event.date, filing.files is not none)
-    :dismissal(filing) => stage.after(:dismissal, event.date, filing.files is not none)
   }
 }
 
@@ -141,4 +189,20 @@ spec fn Archive.may_end_by(self, event: Event, id: NoticeId, hash: Hash, day: Da
 
 spec fn Archive.is_claimant(self, withdrawal: Withdrawal) -> Bool {
   @notices.get(withdrawal.notice) is some(notice) and notice.claimant == withdrawal.claimant
+}
+
+// Only a notice, a suit or a judgment can hide a file on a day when it would have been shown.
+spec fn hides_files_only_for_cause(before: Archive, event: Event, after: Archive) -> Bool {
+  event.action is :notice(_) | :suit(_) | :judgment(_) or every hash: Hash, day: Date {
+    if day >= event.date and after.is_claimed_on(hash, day) { before.is_claimed_on(hash, day) }
+  }
+}
+
+// Nothing reopens a withdrawn claim, so its strike can't come back.
+spec fn keeps_withdrawals(before: Archive, after: Archive) -> Bool {
+  every id: NoticeId, hash: Hash {
+    if before.stage(id, hash) is some(:withdrawn(day)) {
+      after.stage(id, hash) == Stage.withdrawn(day)
+    }
+  }
 }
