@@ -2,11 +2,11 @@
 import time { Date }
 import ./contents { Contents, RemovalReason }
 import ./events { Action, CourtFiling, Event, Hashes, Notice, Upload, Withdrawal }
+import ./later_uploads { UploadLog }
 import ./mistakes { Mistake, check_length }
 import ./names { Claimant, Hash, NoticeId, Pack, Uploader }
 import ./policy { Policy }
 import ./stages { Reply, Stage }
-import ./uploads { UploadLog }
 
 part archive/checks, archive/packs, archive/notices, archive/replies, archive/answers
 part archive/rules, archive/terms
@@ -18,9 +18,12 @@ pub type Archive {
   pub readonly notices: Map<NoticeId, Notice> = Map(),
   pub readonly claims: Map<Hash, Map<NoticeId, Stage>> = Map(),
   pub readonly packs: Map<Pack, Contents> = Map(),
-  // Who has uploaded each file, and when they first did.
+  // Who has ever uploaded each file, and so may counter. The day of their first upload is only
+  // there for the library's callers.
   pub readonly uploaders: Map<Hash, Map<Uploader, Date>> = Map(),
-  internal readonly uploads: Map<Hash, UploadLog> = Map(),
+  // Each file's uploads since its first notice. src/strikes.stet says how these and the packs' own
+  // uploads make a strike.
+  internal readonly later_uploads: Map<Hash, UploadLog> = Map(),
   pub readonly ignored: List<IgnoredReply> = [],
   pub readonly ignored_removals: List<IgnoredRemoval> = [],
   pub readonly hash_digits: Size? = none,  // The length of the history's first hash.
@@ -56,11 +59,11 @@ pub type Archive {
 
   // A file's log has no day that's still to come, and no claim that isn't real.
   claim every hash: Hash {
-    if @uploads.get(hash) is some(log) { log.ends_by(@today) }
+    if @later_uploads.get(hash) is some(log) { log.ends_by(@today) }
   }
 
   claim every id: NoticeId, hash: Hash {
-    if @uploads.get(hash) is some(log) and log.past.has(id) { @stage(id, hash) is not none }
+    if @later_uploads.get(hash) is some(log) and log.past.has(id) { @stage(id, hash) is not none }
   }
 
 // A reply that had no effect on one file. It may still have had one on the others that it named.
@@ -82,7 +85,7 @@ pub fn Archive.new(take policy: Policy) -> Archive {
   claim identical(result.policy, old policy)
   claim result.notices.is_empty() and result.claims.is_empty() and result.ignored.is_empty()
   claim result.packs.is_empty() and result.uploaders.is_empty() and result.hash_digits is none
-  claim result.uploads.is_empty() and result.ignored_removals.is_empty()
+  claim result.later_uploads.is_empty() and result.ignored_removals.is_empty()
 
   // No history starts too early for it.
   claim every day: Date { result.today <= day }

@@ -3,6 +3,7 @@ import ./names { Hash, Uploader }
 import ./stay_index { StayIndex }
 
 // One upload's time in a pack, which is told by how many notices the history had at each end.
+// src/strikes.stet says how that makes a strike.
 internal data Stay { uploader: Uploader, hash: Hash, name: Text, since: Size, until: Size? = none }
 
 internal fn Stay.stands(self) -> Bool { @until is none }

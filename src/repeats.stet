@@ -1,7 +1,7 @@
 // Finds the different people in a stretch of a file's uploads. Going through the whole stretch for
 // each claim would cost uploads times claims, even if one person had made them all.
+import ./later_uploads { LaterUpload }
 import ./names { Uploader }
-import ./uploads { Entry }
 
 pub type Repeats {
   previous: List<Int>,  // For each upload, the position of its sender's one before, or -1.
@@ -20,16 +20,18 @@ pub spec fn Repeats.is_repeat(self, at: Int, start: Int) -> Bool {
   0 <= at < @previous.size and @previous[at] >= start
 }
 
-pub spec fn Repeats.describes(self, entries: [Entry]) -> Bool { are_links(@previous, entries) }
+pub spec fn Repeats.describes(self, entries: [LaterUpload]) -> Bool {
+  are_links(@previous, entries)
+}
 
-spec fn are_links(previous: [Int], entries: [Entry]) -> Bool {
+spec fn are_links(previous: [Int], entries: [LaterUpload]) -> Bool {
   previous.size == entries.size and every at in 0..entries.size {
     previous[at] < at
       and if previous[at] >= 0 { entries[previous[at]].uploader == entries[at].uploader }
   }
 }
 
-pub fn Repeats.of(entries: [Entry]) -> Repeats {
+pub fn Repeats.of(entries: [LaterUpload]) -> Repeats {
   claim result.describes(entries)
 
   var latest = Map<Uploader, Int>(), previous = List<Int>()
@@ -75,7 +77,7 @@ pub fn Repeats.skip(self, from: Size, start: Size) -> Size {
 // Skipping repeats misses nobody, since each leads back to an upload that isn't one.
 pub proof fn misses_nobody(
   repeats: Repeats,
-  entries: [Entry],
+  entries: [LaterUpload],
   start: Size,
   end: Int,
   found: [Uploader],

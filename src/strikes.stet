@@ -1,5 +1,20 @@
 // Which uploaders carry strikes. These are worked out from the claims and the uploads, and never
 // stored, so a withdrawal has nothing to undo.
+//
+// An upload counts under a claim in one of two ways. Marking it at once would cost uploads times
+// claims, so the archive only keeps what each way needs:
+//
+// 1. It stood when the notice came, which a removal can prevent. So each pack keeps a `Stay` for
+//    every upload, in `Contents.stays`, with how many notices there were when it came and when it
+//    left. Here a claimed file's stays in all packs become `Span`s of notice numbers, and a span
+//    counts under each notice that falls in it.
+// 2. It came while the claim was open, whatever became of it. That depends on dates and on the
+//    order of a file's uploads across packs. So from its first notice on, each file keeps an
+//    `UploadLog` of `LaterUpload`s, in `Archive.later_uploads`. A claim's replies cut that log into
+//    `Period`s, and an upload counts if its period's stage was open on its date.
+//
+// The third record of uploads, `Archive.uploaders`, makes no strike. It says who may counter, and
+// who has a standing in the report.
 import time { Date }
 import ./archive { Archive }
 import ./names { Hash, NoticeId, Pack, Uploader }
@@ -89,7 +104,7 @@ fn for_later_uploads(archive: Archive) -> Map<Uploader, Set<NoticeId>> {
   }
 
   var strikes = Map<Uploader, Set<NoticeId>>()
-  for hash, log in archive.uploads {
+  for hash, log in archive.later_uploads {
     invariant every who: Uploader, id: NoticeId {
       lists(strikes, who, id) == any seen: Hash {
         not _rest.has(seen) and is_struck_later(archive, who, id, seen)

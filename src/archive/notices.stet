@@ -41,18 +41,18 @@ fn Archive.add_notice(edit self, notice: Notice) {
   @notices[notice.id] = notice
   for at, hash in notice.files {
     invariant every file: Hash {
-      if @uploads.get(file) is some(log) { log.ends_by(@today) }
+      if @later_uploads.get(file) is some(log) { log.ends_by(@today) }
     }
 
     invariant every id: NoticeId, file: Hash {
-      if @uploads.get(file) is some(log) and log.past.has(id) {
+      if @later_uploads.get(file) is some(log) and log.past.has(id) {
         @claims.get(file) is some(claims) and claims.has(id)
       }
     }
 
     invariant every who: Uploader, id: NoticeId, file: Hash, stage: Stage {
-      logs(@uploads, who, id, file, stage)
-        == (logs(old @uploads, who, id, file, stage)
+      logs(@later_uploads, who, id, file, stage)
+        == (logs(old @later_uploads, who, id, file, stage)
           and not (id == notice.id and notice.files[..at].has(file)))
     }
 
@@ -66,7 +66,7 @@ fn Archive.add_notice(edit self, notice: Notice) {
     }
 
     @claims.get_or_insert(hash, Map()).set(notice.id, :noticed)
-    if edit @uploads.get(hash) is some(log) { log.open_claim(notice.id) }
+    if edit @later_uploads.get(hash) is some(log) { log.open_claim(notice.id) }
   }
 
   prove @notices.position(notice.id) == (old @notices).size

@@ -12,7 +12,38 @@ fn Archive.add_upload(edit self, upload: Upload) {
 
   @hash_digits = upload.hash.digits()
   @add_uploader(upload.uploader, upload.hash)
+  @log_later_upload(upload.uploader, upload.hash)
   @add_to_pack(upload)
+}
+
+fn Archive.add_uploader(edit self, uploader: Uploader, hash: Hash) {
+  claim every who: Uploader, file: Hash {
+    @first_upload(who, file)
+      == if who == uploader and file == hash {
+        some((old self).first_upload(who, file) else @today)
+      } else {
+        (old self).first_upload(who, file)
+      }
+  }
+
+  edit uploaders = @uploaders.get_or_insert(hash, Map())
+  if not uploaders.has(uploader) { uploaders[uploader] = @today }
+}
+
+// An upload is logged only if a notice has named its file.
+fn Archive.log_later_upload(edit self, uploader: Uploader, hash: Hash) {
+  claim every who: Uploader, id: NoticeId, file: Hash {
+    @counts(who, id, file)
+      == ((old self).counts(who, id, file)
+        or (who == uploader
+          and file == hash
+          and @is_open(id, file, @today)
+          and @stage(id, file) is not some(:withdrawn(_))))
+  }
+
+  if @claims.has(hash) {
+    @later_uploads.get_or_insert(hash, UploadLog()).add(uploader, @today)
+  }
 }
 
 fn Archive.add_to_pack(edit self, upload: Upload) {
@@ -48,33 +79,6 @@ fn Archive.add_to_pack(edit self, upload: Upload) {
 
   prove every pack: Pack, hash: Hash {
     if @holds(pack, hash) and hash != upload.hash { (old self).holds(pack, hash) }
-  }
-}
-
-fn Archive.add_uploader(edit self, uploader: Uploader, hash: Hash) {
-  claim every who: Uploader, file: Hash {
-    @first_upload(who, file)
-      == if who == uploader and file == hash {
-        some((old self).first_upload(who, file) else @today)
-      } else {
-        (old self).first_upload(who, file)
-      }
-  }
-
-  claim every who: Uploader, id: NoticeId, file: Hash {
-    @counts(who, id, file)
-      == ((old self).counts(who, id, file)
-        or (who == uploader
-          and file == hash
-          and @is_open(id, file, @today)
-          and @stage(id, file) is not some(:withdrawn(_))))
-  }
-
-  edit uploaders = @uploaders.get_or_insert(hash, Map())
-  if not uploaders.has(uploader) { uploaders[uploader] = @today }
-
-  if @claims.has(hash) {
-    @uploads.get_or_insert(hash, UploadLog()).add(uploader, @today)
   }
 }
 

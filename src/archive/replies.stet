@@ -76,7 +76,7 @@ fn Archive.move_claim(edit self, id: NoticeId, hash: Hash, stage: Stage, next: S
 
   @claims[hash][id] = next
   if next is :withdrawn(_) { return }  // It will never strike anyone again.
-  if edit @uploads.get(hash) is some(log) { log.move_claim(id, stage, next, @today) }
+  if edit @later_uploads.get(hash) is some(log) { log.move_claim(id, stage, next, @today) }
 }
 
 // Says whether just the same uploads count toward strikes as before, apart from those under a

@@ -68,7 +68,7 @@ internal spec fn Archive.came_while_open(
   id: NoticeId,
   hash: Hash,
 ) -> Bool {
-  @stage(id, hash) is some(stage) and logs(@uploads, uploader, id, hash, stage)
+  @stage(id, hash) is some(stage) and logs(@later_uploads, uploader, id, hash, stage)
 }
 
 spec fn logs(

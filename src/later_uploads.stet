@@ -1,19 +1,19 @@
 // One file's uploads since its first notice, in the order of their lines, and which of them were
-// made while each claim was open.
+// made while each claim was open. src/strikes.stet says how they make a strike.
 import time { Date }
 import ./names { NoticeId, Uploader }
 import ./repeats { Repeats }
 import ./stages { Stage }
 
-pub data Entry { uploader: Uploader, date: Date }
+pub data LaterUpload { uploader: Uploader, date: Date }
 
 // Of the uploads at `start..end`, those count that were made on a day when `stage` was open.
 pub data Period { start: Size, end: Size, stage: Stage }
 
 pub type UploadLog {
-  pub readonly entries: List<Entry> = [],
-  // A claim's first period starts at its notice. A new
-  // one starts whenever a reply ends or reopens the claim. These are all but its present one.
+  pub readonly entries: List<LaterUpload> = [],
+  // A claim's first period starts at its notice. A new one starts whenever a reply ends or reopens
+  // the claim. These are all but its present one.
   pub readonly past: Map<NoticeId, List<Period>> = Map(),
 }
   claim every later in 0..@entries.size {
@@ -56,13 +56,13 @@ fn UploadLog.present(self, id: NoticeId, stage: Stage) -> Period {
 pub fn UploadLog.add(edit self, uploader: Uploader, date: Date) {
   proved require @ends_by(date)
 
-  claim @entries == old @entries + [Entry { uploader, date }] and identical(@past, old @past)
+  claim @entries == old @entries + [LaterUpload { uploader, date }] and identical(@past, old @past)
   claim every who: Uploader, id: NoticeId, stage: Stage {
     @counts(who, id, stage)
       == ((old self).counts(who, id, stage) or (who == uploader and stage.is_open(date)))
   }
 
-  @entries.push(Entry { uploader, date })
+  @entries.push(LaterUpload { uploader, date })
 }
 
 // Call this at a claim's notice. An empty period makes its present one start here.
