@@ -445,7 +445,7 @@ pub fn pack_returns(before: Archive, listed: HiddenPack, events: [Event], day: D
   }
 
   prove every hash: Hash {
-    if archive.has_open_claim(hash) { before.is_claimed_on(hash, day) }
+    if archive.is_file_hidden_unchecked(hash) { before.is_claimed_on(hash, day) }
   }
 
   prove if archive.hides_pack(listed.pack) {

@@ -87,7 +87,7 @@ pub fn Report.of(archive: Archive) -> Report {
   files = visibility.of_hidden_files(archive)
   Report {
     date: archive.today,
-    hidden_files: hidden_files(archive),
+    hidden_files: hidden_files(archive, files),
     hidden_packs: hidden_packs(archive, files),
     shown_packs: shown_packs(archive, files),
     empty_packs: archive.packs.keys().filter(pack => archive.is_pack_empty(pack)),
@@ -168,7 +168,10 @@ spec fn has_right_status(standing: Standing, limit: Int) -> Bool {
   }
 }
 
-fn hidden_files(archive: Archive) -> List<HiddenFile> {
+// Here and below, `files` holds the hidden files.
+fn hidden_files(archive: Archive, files: Map<Hash, Visibility>) -> List<HiddenFile> {
+  proved require visibility.are_hidden_files(archive, files)
+
   claim every hash: Hash {
     result.any(file => file.hash == hash) == archive.is_claimed_on(hash, archive.today)
   }
@@ -178,9 +181,9 @@ fn hidden_files(archive: Archive) -> List<HiddenFile> {
   claim every file in result { are_copies(archive, file.hash, file.copies) }
 
   copies = copies_of_claimed_files(archive)
-  archive.claims.keys().filter(hash => archive.has_open_claim(hash)).map(hash => HiddenFile {
+  files.map((hash, forecast) => HiddenFile {
     hash,
-    return_day: visibility.forecast(archive, hash).return_day(),
+    return_day: forecast.return_day(),
     claims: open_claims(archive, hash),
     copies: copies.get(hash) else [],
   })
@@ -233,8 +236,9 @@ fn open_claims(archive: Archive, hash: Hash) -> List<OpenClaim> {
   })
 }
 
-// Here and below, `files` holds the hidden files.
-fn holds_any(archive: Archive, pack: Pack, files: Map<Hash, Visibility>) -> Bool {
+// This gives the same answer as `is_pack_hidden`, which goes through each file's claims. Doing that
+// for every pack would cost packs times claims, where many packs hold one file.
+fn holds_hidden_file(archive: Archive, pack: Pack, files: Map<Hash, Visibility>) -> Bool {
   claim if visibility.are_hidden_files(archive, files) { result == archive.hides_pack(pack) }
 
   contents = archive.packs.get(pack) else return false
@@ -248,7 +252,7 @@ fn shown_packs(archive: Archive, files: Map<Hash, Visibility>) -> List<Pack> {
   claim every pack: Pack { result.has(pack) == is_offered(archive, pack) }
 
   archive.packs.keys()
-    .filter(pack => not holds_any(archive, pack, files) and not archive.is_pack_empty(pack))
+    .filter(pack => not holds_hidden_file(archive, pack, files) and not archive.is_pack_empty(pack))
 }
 
 fn hidden_packs(archive: Archive, files: Map<Hash, Visibility>) -> List<HiddenPack> {
@@ -262,7 +266,7 @@ fn hidden_packs(archive: Archive, files: Map<Hash, Visibility>) -> List<HiddenPa
   claim every hidden in result { is_pack_forecast(archive, hidden.pack, hidden.return_day) }
   claim every hidden in result { gives_hidden_files(archive, hidden) }
 
-  packs = archive.packs.keys().filter(pack => holds_any(archive, pack, files))
+  packs = archive.packs.keys().filter(pack => holds_hidden_file(archive, pack, files))
   prove every pack: Pack {
     packs.has(pack) == (archive.packs.has(pack) and archive.hides_pack(pack))
   }

@@ -47,11 +47,11 @@ pub fn of_file(archive: Archive, hash: Hash) -> Visibility fails Mistake {
   }
 
   check_length(hash, archive.hash_digits)
-  forecast(archive, hash)
+  of_file_unchecked(archive, hash)
 }
 
-// This is for the archive's own hashes. A caller's goes through `of_file`.
-internal fn forecast(archive: Archive, hash: Hash) -> Visibility {
+// This skips the check of the hash's length, so give it only the archive's own hashes.
+internal fn of_file_unchecked(archive: Archive, hash: Hash) -> Visibility {
   // The forecast is right for every day to come, so a return day is neither early nor late.
   claim every day: Date {
     if day >= archive.today { result.hides_on(day) == archive.is_claimed_on(hash, day) }
@@ -61,8 +61,8 @@ internal fn forecast(archive: Archive, hash: Hash) -> Visibility {
   longest(claims.values().map(stage => of_claim(stage, archive.today)))
 }
 
-// Returns just the hidden files. A file may be in many packs and under many claims, so work this
-// out once before going through the packs.
+// Returns just the hidden files, in the order of their first notices. A file may be in many packs
+// and under many claims, so work this out once before going through the packs.
 pub fn of_hidden_files(archive: Archive) -> Map<Hash, Visibility> {
   claim are_hidden_files(archive, result)
 
@@ -78,7 +78,7 @@ pub fn of_hidden_files(archive: Archive) -> Map<Hash, Visibility> {
       }
     }
 
-    if archive.has_open_claim(hash) { hidden[hash] = forecast(archive, hash) }
+    if archive.is_file_hidden_unchecked(hash) { hidden[hash] = of_file_unchecked(archive, hash) }
   }
 
   hidden
@@ -103,7 +103,7 @@ pub fn of_pack(archive: Archive, pack: Pack) -> Visibility {
   }
 
   contents = archive.packs.get(pack) else return :shown
-  longest(contents.files().map(hash => forecast(archive, hash)))
+  longest(contents.files().map(hash => of_file_unchecked(archive, hash)))
 }
 
 pub fn longest(visibilities: [Visibility]) -> Visibility {

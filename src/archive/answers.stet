@@ -12,11 +12,11 @@ pub fn Archive.is_file_hidden(self, hash: Hash) -> Bool fails Mistake {
   claim if succeeds { result == @is_claimed_on(hash, @today) }
 
   check_length(hash, @hash_digits)
-  @has_open_claim(hash)
+  @is_file_hidden_unchecked(hash)
 }
 
-// This is for the archive's own hashes. A caller's goes through `is_file_hidden`.
-internal fn Archive.has_open_claim(self, hash: Hash) -> Bool {
+// This skips the check of the hash's length, so give it only the archive's own hashes.
+internal fn Archive.is_file_hidden_unchecked(self, hash: Hash) -> Bool {
   claim result == @is_claimed_on(hash, @today)
 
   claims = @claims.get(hash) else return false
@@ -41,7 +41,7 @@ pub fn Archive.is_pack_hidden(self, pack: Pack) -> Bool {
     }
 
     if not stay.stands() or not @claims.has(stay.hash) or cleared.has(stay.hash) { continue }
-    if @has_open_claim(stay.hash) { return true }
+    if @is_file_hidden_unchecked(stay.hash) { return true }
     cleared.add(stay.hash)
   }
 
