@@ -3,7 +3,8 @@ part of archive
 
 type Sender = uploader(read Uploader) | claimant(read Claimant) | court
 
-// `listed` is none for a reply that covers its whole notice.
+// Moves each claim that a reply names, or lists the reply as having no effect on it. `listed` is
+// none for a reply that covers its whole notice, and `effective` is the day that `check` returned.
 fn Archive.add_reply(
   edit self,
   reply: Reply,
@@ -90,14 +91,12 @@ spec fn keeps_counted_uploads(before: Archive, after: Archive) -> Bool {
 
 // Returns why this sender may not reply to a claim, or none if they may.
 fn Archive.objection_to(self, sender: Sender, notice: NoticeId, hash: Hash) -> Reason? {
+  proved require @notices.has(notice)
+
   match sender {
-    :uploader(uploader) => if @has_uploaded(uploader, hash) { none } else { :not_an_uploader }
-    :claimant(claimant) => if claimant == @notices[notice].claimant {
-      none
-    } else {
-      :not_the_claimant
-    }
-    :court => none
+    :uploader(uploader) if not @has_uploaded(uploader, hash) => :not_an_uploader
+    :claimant(claimant) if claimant != @notices[notice].claimant => :not_the_claimant
+    :uploader(_) | :claimant(_) | :court => none
   }
 }
 
