@@ -1,6 +1,10 @@
 // These tests run the real main on a simulated machine.
 import random
 import server/scenarios { CommandResult, run_command, write_file }
+import ./command_tests/lines {
+  counter_notice, dismissal, judgment, line, notice, removal, staff_removal, suit, upload,
+  withdrawal,
+}
 
 const example_policy: [u8] = embed "../example/policy.json"
 const example_history: [u8] = embed "../example/history.jsonl"
@@ -14,6 +18,29 @@ fn refusal(exit_code: u8, message: Str) -> CommandResult {
   CommandResult { exit_code, stderr: "takedowns: {message}\n" }
 }
 
+// Writes a policy with any `more` members, as JSON. Without them, a counter notice on March 4 ends
+// its claim on March 19.
+fn policy_with(more: [Str]) -> Text {
+  required = `"waiting_days":10,"counting":"business_days","strike_limit":2`
+  "\{" + required + more.map(member => ",{member}").join("") + "}"
+}
+
+fn expect_outcome(lines: [Text], options: Str, policy: Str, expected: CommandResult) {
+  with_example(() => {
+    write_file("policy", policy)
+    expect run_command("policy {options}", input: lines.join("")) == expected
+  })
+}
+
+fn expect_report(lines: [Text], options: Str, expected: Str, policy: Str = policy_with([])) {
+  expect_outcome(lines, options, policy, CommandResult { exit_code: 0, stdout: "{expected}\n" })
+}
+
+// The report would have been for March 4.
+fn expect_refusal(lines: [Text], message: Str, policy: Str = policy_with([])) {
+  expect_outcome(lines, "--on 2026-03-04", policy, refusal(1, message))
+}
+
 test "a pack comes back on the day that the report gave" with scenarios {
   with_example(() => {
     expect run_command("policy history --on 2026-03-17").stdout
@@ -24,9 +51,9 @@ test "a pack comes back on the day that the report gave" with scenarios {
 
 test "without a history or a date, it reads standard input and reports on today" with scenarios {
   with_example(() => {
-    upload =
+    uploaded =
       `{"date":"1970-01-01","type":"upload","uploader":"ann","pack":"art","name":"a","hash":"aa"}`
-    text = run_command("policy", input: upload).stdout
+    text = run_command("policy", input: uploaded).stdout
     expect text.starts_with("As of {time.date(Clock.now())}\n") and text.contains("ann: clear")
   })
 }
@@ -48,12 +75,11 @@ test "the policy's optional fields are read, and a misspelled one is refused" wi
     command = "policy history --on 2026-03-18"
     expect run_command(command).stdout.contains("ann: warned, 1 strike (N1)")
 
-    required = `"waiting_days":10,"counting":"business_days","strike_limit":2`
-    write_file("policy", "\{{required}," + `"restoration_removes_strike":true}`)
+    write_file("policy", policy_with([`"restoration_removes_strike":true`]))
     expect run_command(command).stdout.contains("ann: clear")
 
     // Skipping it would cut the claimant's wait short.
-    write_file("policy", "\{{required}," + `"holiday":["2026-03-09"]}`)
+    write_file("policy", policy_with([`"holiday":["2026-03-09"]`]))
     expect run_command(command)
       == refusal(1, "policy: line 1: holiday isn't allowed here. Did you mean holidays?")
   })
@@ -62,62 +88,19 @@ test "the policy's optional fields are read, and a misspelled one is refused" wi
 test "a policy may list a holiday twice" with scenarios {
   with_example(() => {
     expected = run_command("policy history --on 2026-03-10")
-    required = `"waiting_days":10,"counting":"business_days","strike_limit":2`
-    write_file("policy", "\{{required}," + `"holidays":["2026-03-09","2026-03-09"]}`)
+    write_file("policy", policy_with([`"holidays":["2026-03-09","2026-03-09"]`]))
     expect run_command("policy history --on 2026-03-10") == expected
-  })
-}
-
-// A line of a history, on a day in 2026.
-fn line(day: Str, kind: Str, members: Str) -> Text {
-  "\{\"date\":\"2026-{day}\",\"type\":\"{kind}\",{members}}\n"
-}
-
-// `replace` is written as JSON, or left out if it's "".
-fn upload_line(
-  day: Str,
-  who: Str,
-  pack: Str,
-  hash: Str = "aa",
-  name: Str = "title.png",
-  replace: Str = "",
-) -> Text {
-  members = "'uploader':'{who}','pack':'{pack}','name':'{name}','hash':'{hash}'"
-    + if replace == "" { "" } else { ",'replace':{replace}" }
-  line(day, "upload", members.replace("'", `"`))
-}
-
-// A part that's "" is left out, and the staff have no name.
-fn removal_line(day: Str, who: Str, pack: Str, hash: Str = "", name: Str = "") -> Text {
-  parts = [("uploader", who), ("pack", pack), ("hash", hash), ("name", name)]
-  members = parts.filter(part => part.1 != "").map(((key, value)) => "\"{key}\":\"{value}\"")
-  line(day, if who == "" { "staff_removal" } else { "removal" }, members.join(","))
-}
-
-// Under this policy, a counter notice on March 4 ends its claim on March 19.
-fn expect_report(
-  lines: [Text],
-  options: Str,
-  expected: Str,
-  restoration_removes_strike: Bool = false,
-) {
-  required = `"waiting_days":10,"counting":"business_days","strike_limit":2`
-  optional = if restoration_removes_strike { `,"restoration_removes_strike":true` } else { "" }
-  with_example(() => {
-    write_file("policy", "\{{required}{optional}}")
-    expect run_command("policy {options}", input: lines.join(""))
-      == CommandResult { exit_code: 0, stdout: "{expected}\n" }
   })
 }
 
 test "an upload of a restored file earns no strike from a late suit" with scenarios {
   lines = [
-    upload_line("03-02", "ann", "art"),
-    line("03-03", "notice", `"id":"N1","claimant":"Moth","files":["aa"]`),
-    line("03-04", "counter_notice", `"notice":"N1","uploader":"ann","files":["aa"]`),
-    upload_line("04-01", "bob", "mix"),
-    line("05-04", "suit", `"notice":"N1"`),
-    line("06-01", "dismissal", `"notice":"N1"`),
+    upload("03-02", "ann", "art"),
+    notice("03-03", "N1", "Moth", ["aa"]),
+    counter_notice("03-04", "N1", "ann", ["aa"]),
+    upload("04-01", "bob", "mix"),
+    suit("05-04", "N1"),
+    dismissal("06-01", "N1"),
   ]
   expected = """
     As of 2026-06-01
@@ -141,16 +124,16 @@ test "an upload of a restored file earns no strike from a late suit" with scenar
 
 test "a second upload counts if the claim is open again" with scenarios {
   lines = [
-    upload_line("03-02", "ann", "art"),
-    line("03-03", "notice", `"id":"N1","claimant":"Moth","files":["aa"]`),
-    line("03-04", "counter_notice", `"notice":"N1","uploader":"ann","files":["aa"]`),
-    upload_line("04-01", "bob", "mix"),
-    upload_line("04-01", "cat", "mix"),
-    line("05-04", "suit", `"notice":"N1"`),
-    upload_line("05-05", "bob", "mix"),
-    line("06-01", "dismissal", `"notice":"N1"`),
-    upload_line("06-02", "dan", "mix"),
-    line("07-01", "suit", `"notice":"N1"`),
+    upload("03-02", "ann", "art"),
+    notice("03-03", "N1", "Moth", ["aa"]),
+    counter_notice("03-04", "N1", "ann", ["aa"]),
+    upload("04-01", "bob", "mix"),
+    upload("04-01", "cat", "mix"),
+    suit("05-04", "N1"),
+    upload("05-05", "bob", "mix"),
+    dismissal("06-01", "N1"),
+    upload("06-02", "dan", "mix"),
+    suit("07-01", "N1"),
   ]
   expected = """
     As of 2026-07-01
@@ -180,13 +163,13 @@ test "a second upload counts if the claim is open again" with scenarios {
 
 test "a wait ends as its return day begins, and a later notice strikes everyone" with scenarios {
   lines = [
-    upload_line("03-02", "ann", "art"),
-    line("03-03", "notice", `"id":"N1","claimant":"Moth","files":["aa"]`),
-    line("03-04", "counter_notice", `"notice":"N1","uploader":"ann","files":["aa"]`),
-    upload_line("03-18", "bob", "mix"),
-    upload_line("03-19", "cat", "mix"),
-    line("03-19", "suit", `"notice":"N1"`),
-    line("03-20", "notice", `"id":"N2","claimant":"Reed","files":["aa"]`),
+    upload("03-02", "ann", "art"),
+    notice("03-03", "N1", "Moth", ["aa"]),
+    counter_notice("03-04", "N1", "ann", ["aa"]),
+    upload("03-18", "bob", "mix"),
+    upload("03-19", "cat", "mix"),
+    suit("03-19", "N1"),
+    notice("03-20", "N2", "Reed", ["aa"]),
   ]
   expected = `{"date":"2026-03-20","hidden_files":[{"hash":"aa",`
     + `"claims":[{"notice":"N1","claimant":"Moth","stage":"in_court"},`
@@ -202,12 +185,12 @@ test "a wait ends as its return day begins, and a later notice strikes everyone"
 
 test "a reopened claim spares a restored file's uploader under either policy" with scenarios {
   lines = [
-    upload_line("03-02", "ann", "art"),
-    line("03-03", "notice", `"id":"N1","claimant":"Moth","files":["aa"]`),
-    line("03-04", "counter_notice", `"notice":"N1","uploader":"ann","files":["aa"]`),
-    upload_line("04-01", "bob", "mix "),
-    line("05-04", "suit", `"notice":"N1"`),
-    upload_line("05-05", "cat", "mix "),
+    upload("03-02", "ann", "art"),
+    notice("03-03", "N1", "Moth", ["aa"]),
+    counter_notice("03-04", "N1", "ann", ["aa"]),
+    upload("04-01", "bob", "mix "),
+    suit("05-04", "N1"),
+    upload("05-05", "cat", "mix "),
   ]
   expected = `{"date":"2026-05-05","hidden_files":[{"hash":"aa",`
     + `"claims":[{"notice":"N1","claimant":"Moth","stage":"in_court"}],`
@@ -217,20 +200,21 @@ test "a reopened claim spares a restored file's uploader under either policy" wi
     + `"uploaders":[{"uploader":"ann","status":"warned","strikes":["N1"]},`
     + `{"uploader":"bob","status":"clear","strikes":[]},`
     + `{"uploader":"cat","status":"warned","strikes":["N1"]}],"ignored_replies":[]}`
-  expect_report(lines, "--on 2026-05-05 --json", expected, restoration_removes_strike: true)
+  policy = policy_with([`"restoration_removes_strike":true`])
+  expect_report(lines, "--on 2026-05-05 --json", expected, policy)
 }
 
 test "each of a notice's claims is judged alone" with scenarios {
   lines = [
-    upload_line("03-02", "ann", "art"),
-    upload_line("03-02", "bob", "maps", "bb", "map.png"),
-    upload_line("03-02", "cat", "maps", "cc", "key.png"),
-    line("03-03", "notice", `"id":"N1","claimant":"Moth","files":["aa","bb","cc"]`),
-    line("03-04", "counter_notice", `"notice":"N1","uploader":"ann","files":["aa"]`),
-    upload_line("04-01", "bob", "mix"),
-    upload_line("04-01", "cat", "mix"),
-    line("04-02", "withdrawal", `"notice":"N1","claimant":"Moth","files":["bb"]`),
-    line("05-04", "suit", `"notice":"N1","files":["aa"]`),
+    upload("03-02", "ann", "art"),
+    upload("03-02", "bob", "maps", "bb", "map.png"),
+    upload("03-02", "cat", "maps", "cc", "key.png"),
+    notice("03-03", "N1", "Moth", ["aa", "bb", "cc"]),
+    counter_notice("03-04", "N1", "ann", ["aa"]),
+    upload("04-01", "bob", "mix"),
+    upload("04-01", "cat", "mix"),
+    withdrawal("04-02", "N1", "Moth", ["bb"]),
+    suit("05-04", "N1", ["aa"]),
   ]
   expected = """
     As of 2026-05-04
@@ -263,12 +247,12 @@ test "each of a notice's claims is judged alone" with scenarios {
 
 test "an upload listed before that day's dismissal earns a strike" with scenarios {
   lines = [
-    upload_line("03-02", "ann", "art"),
-    line("03-03", "notice", `"id":"N1","claimant":"Moth","files":["aa"]`),
-    line("03-04", "suit", `"notice":"N1"`),
-    upload_line("04-01", "bob", "mix"),
-    line("04-01", "dismissal", `"notice":"N1"`),
-    upload_line("04-01", "cat", "mix"),
+    upload("03-02", "ann", "art"),
+    notice("03-03", "N1", "Moth", ["aa"]),
+    suit("03-04", "N1"),
+    upload("04-01", "bob", "mix"),
+    dismissal("04-01", "N1"),
+    upload("04-01", "cat", "mix"),
   ]
   expected = """
     As of 2026-04-01
@@ -293,14 +277,14 @@ test "an upload listed before that day's dismissal earns a strike" with scenario
 
 test "the order of one day's lines decides who is struck" with scenarios {
   lines = [
-    upload_line("03-02", "ann", "art"),
-    line("03-03", "notice", `"id":"N1","claimant":"Moth","files":["aa"]`),
-    line("03-04", "suit", `"notice":"N1"`),
-    upload_line("04-01", "bob", "mix"),
-    line("04-01", "dismissal", `"notice":"N1"`),
-    upload_line("04-01", "cat", "mix"),
-    line("04-01", "judgment", `"notice":"N1"`),
-    upload_line("04-01", "dan", "mix"),
+    upload("03-02", "ann", "art"),
+    notice("03-03", "N1", "Moth", ["aa"]),
+    suit("03-04", "N1"),
+    upload("04-01", "bob", "mix"),
+    dismissal("04-01", "N1"),
+    upload("04-01", "cat", "mix"),
+    judgment("04-01", "N1"),
+    upload("04-01", "dan", "mix"),
   ]
   expected = """
     As of 2026-04-01
@@ -330,12 +314,12 @@ test "the order of one day's lines decides who is struck" with scenarios {
 
 test "a name's stray spaces are shown" with scenarios {
   lines = [
-    upload_line("03-02", "ann", "art", "aa", " title.png"),
-    upload_line("03-02", "ann ", "art ", "bb"),
-    upload_line("03-02", "Ann", "fan art", "cc"),
-    line("03-03", "notice", `"id":"N1 ","claimant":"Moth Games ","files":["aa"]`),
-    upload_line("03-04", "ann", " mix"),
-    line("03-05", "withdrawal", `"notice":"N1 ","claimant":"Moth Games"`),
+    upload("03-02", "ann", "art", "aa", " title.png"),
+    upload("03-02", "ann ", "art ", "bb"),
+    upload("03-02", "Ann", "fan art", "cc"),
+    notice("03-03", "N1 ", "Moth Games ", ["aa"]),
+    upload("03-04", "ann", " mix"),
+    withdrawal("03-05", "N1 ", "Moth Games"),
   ]
   expected = """
     As of 2026-03-05
@@ -367,12 +351,12 @@ test "a name's stray spaces are shown" with scenarios {
 
 test "a pack comes back at once when its claimed picture is replaced" with scenarios {
   lines = [
-    upload_line("03-02", "ann", "art"),
-    upload_line("03-02", "ann", "art", "bb", "map.png"),
-    upload_line("03-02", "bob", "mix", "aa", "splash.png"),
-    line("03-03", "notice", `"id":"N1","claimant":"Moth","files":["aa"]`),
-    removal_line("03-04", "ann", "art", name: "title.png"),
-    upload_line("03-04", "ann", "art", "cc"),
+    upload("03-02", "ann", "art"),
+    upload("03-02", "ann", "art", "bb", "map.png"),
+    upload("03-02", "bob", "mix", "aa", "splash.png"),
+    notice("03-03", "N1", "Moth", ["aa"]),
+    removal("03-04", "ann", "art", name: "title.png"),
+    upload("03-04", "ann", "art", "cc"),
   ]
   expected = """
     As of 2026-03-04
@@ -400,14 +384,14 @@ test "a pack comes back at once when its claimed picture is replaced" with scena
 test "only what a pack still holds sets its return day, and a file that left can be countered"
     with scenarios {
   lines = [
-    upload_line("03-02", "ann", "art"),
-    upload_line("03-02", "ann", "art", "aa", "old.png"),
-    upload_line("03-02", "ann", "art", "bb", "theme.ogg"),
-    line("03-03", "notice", `"id":"N1","claimant":"Moth","files":["aa","bb"]`),
-    line("03-04", "counter_notice", `"notice":"N1","uploader":"ann","files":["aa"]`),
-    removal_line("03-05", "ann", "art", "aa", "title.png"),
-    removal_line("03-05", "", "art", "bb"),
-    line("03-09", "counter_notice", `"notice":"N1","uploader":"ann","files":["bb"]`),
+    upload("03-02", "ann", "art"),
+    upload("03-02", "ann", "art", "aa", "old.png"),
+    upload("03-02", "ann", "art", "bb", "theme.ogg"),
+    notice("03-03", "N1", "Moth", ["aa", "bb"]),
+    counter_notice("03-04", "N1", "ann", ["aa"]),
+    removal("03-05", "ann", "art", "aa", "title.png"),
+    staff_removal("03-05", "art", "bb"),
+    counter_notice("03-09", "N1", "ann", ["bb"]),
   ]
   expected = """
     As of 2026-03-10
@@ -434,10 +418,10 @@ test "only what a pack still holds sets its return day, and a file that left can
 
 test "a removal after the report's day leaves the JSON report as it was" with scenarios {
   lines = [
-    upload_line("03-02", "ann", "art"),
-    upload_line("03-02", "ann", "art", "bb", "map.png"),
-    line("03-03", "notice", `"id":"N1","claimant":"Moth","files":["aa"]`),
-    removal_line("03-05", "ann", "art", "aa"),
+    upload("03-02", "ann", "art"),
+    upload("03-02", "ann", "art", "bb", "map.png"),
+    notice("03-03", "N1", "Moth", ["aa"]),
+    removal("03-05", "ann", "art", "aa"),
   ]
   expected = `{"date":"2026-03-04","hidden_files":[{"hash":"aa","claims":[{"notice":"N1",`
     + `"claimant":"Moth","stage":"noticed"}],"copies":[{"pack":"art",`
@@ -448,38 +432,32 @@ test "a removal after the report's day leaves the JSON report as it was" with sc
 }
 
 test "a removal from an unknown pack is a mistake, even after the report's day" with scenarios {
-  lines = [upload_line("03-02", "ann", "art"), removal_line("03-05", "ann", "Art", "aa")]
-  with_example(() => {
-    expect run_command("policy --on 2026-03-04", input: lines.join(""))
-      == refusal(1, "history: line 2: there is no pack Art")
-  })
+  lines = [upload("03-02", "ann", "art"), removal("03-05", "ann", "Art", "aa")]
+  expect_refusal(lines, "history: line 2: there is no pack Art")
 }
 
 test "a null hash in a removal is a mistake" with scenarios {
   lines = [
-    upload_line("03-02", "ann", "art"),
-    upload_line("03-02", "ann", "art", "bb", "map.png"),
+    upload("03-02", "ann", "art"),
+    upload("03-02", "ann", "art", "bb", "map.png"),
     line("03-03", "removal", `"uploader":"ann","pack":"art","hash":null`),
   ]
-  with_example(() => {
-    expect run_command("policy --on 2026-03-04", input: lines.join(""))
-      == refusal(1, `history: line 3: "hash": is null`)
-  })
+  expect_refusal(lines, `history: line 3: "hash": is null`)
 }
 
 test "only the owner takes out another person's upload, and removals with no effect are listed"
     with scenarios {
   lines = [
-    upload_line("03-02", "ann", "art"),
-    upload_line("03-02", "bob", "art"),
-    upload_line("03-02", "cat", "fixes", "bb", "wide.ips"),
-    line("03-03", "notice", `"id":"N1","claimant":"Moth","files":["aa"]`),
-    upload_line("03-04", "eve", "fixes", "aa", "x.png"),
-    removal_line("03-05", "cat", "fixes", "AA"),
-    removal_line("03-05", "bob", "art", "aa"),
-    removal_line("03-06", "bob", "art", "aa", "title.png"),
-    removal_line("03-06", "cat ", "fixes"),
-    removal_line("03-06", "", "fixes", "aa"),
+    upload("03-02", "ann", "art"),
+    upload("03-02", "bob", "art"),
+    upload("03-02", "cat", "fixes", "bb", "wide.ips"),
+    notice("03-03", "N1", "Moth", ["aa"]),
+    upload("03-04", "eve", "fixes", "aa", "x.png"),
+    removal("03-05", "cat", "fixes", "AA"),
+    removal("03-05", "bob", "art", "aa"),
+    removal("03-06", "bob", "art", "aa", "title.png"),
+    removal("03-06", "cat ", "fixes"),
+    staff_removal("03-06", "fixes", "aa"),
   ]
   expected = """
     As of 2026-03-06
@@ -513,19 +491,19 @@ test "only the owner takes out another person's upload, and removals with no eff
 
 test "an upload that was taken out before a notice earns no strike" with scenarios {
   lines = [
-    upload_line("03-02", "ann", "art"),
-    upload_line("03-02", "bob", "mix"),
-    upload_line("03-02", "cat", "one"),
-    upload_line("03-02", "cat", "two"),
-    upload_line("03-02", "dan", "art", "aa", "copy.png"),
-    removal_line("03-03", "bob", "mix"),
-    removal_line("03-03", "cat", "one"),
-    removal_line("03-03", "ann", "art", name: "copy.png"),
-    line("03-03", "notice", `"id":"N1","claimant":"Moth","files":["aa"]`),
-    removal_line("03-03", "ann", "art", "aa"),
-    upload_line("03-04", "eve", "new"),
-    removal_line("03-04", "eve", "new"),
-    line("03-05", "notice", `"id":"N2","claimant":"Moth","files":["aa"]`),
+    upload("03-02", "ann", "art"),
+    upload("03-02", "bob", "mix"),
+    upload("03-02", "cat", "one"),
+    upload("03-02", "cat", "two"),
+    upload("03-02", "dan", "art", "aa", "copy.png"),
+    removal("03-03", "bob", "mix"),
+    removal("03-03", "cat", "one"),
+    removal("03-03", "ann", "art", name: "copy.png"),
+    notice("03-03", "N1", "Moth", ["aa"]),
+    removal("03-03", "ann", "art", "aa"),
+    upload("03-04", "eve", "new"),
+    removal("03-04", "eve", "new"),
+    notice("03-05", "N2", "Moth", ["aa"]),
   ]
   expected = """
     As of 2026-03-05
@@ -561,21 +539,21 @@ test "an upload that was taken out before a notice earns no strike" with scenari
 
 test "files that come back keep their order in the JSON report" with scenarios {
   lines = [
-    upload_line("03-02", "ann", "art", "aa", "a.png"),
-    upload_line("03-02", "ann", "art", "aa", "b.png"),
-    upload_line("03-02", "ann", "art", "bb", "c.png"),
-    upload_line("03-02", "cat", "old", "cc", "d.png"),
-    removal_line("03-03", "", "art"),
-    removal_line("03-03", "", "old"),
-    line("03-04", "notice", `"id":"N1","claimant":"Moth","files":["aa","bb"]`),
-    upload_line("03-05", "bob", "art", "bb", "c.png"),
-    upload_line("03-05", "bob", "art", "aa", "b.png"),
-    upload_line("03-05", "bob", "art", "aa", "a.png"),
-    upload_line("03-05", "bob", "art", "aa", "e.png"),
-    upload_line("03-05", "cat", "art", "cc", "f.png"),
-    removal_line("03-06", "ann", "art", name: "e.png"),
-    removal_line("03-06", "bob", "art", "cc", "f.png"),
-    removal_line("03-06", "", "old"),
+    upload("03-02", "ann", "art", "aa", "a.png"),
+    upload("03-02", "ann", "art", "aa", "b.png"),
+    upload("03-02", "ann", "art", "bb", "c.png"),
+    upload("03-02", "cat", "old", "cc", "d.png"),
+    staff_removal("03-03", "art"),
+    staff_removal("03-03", "old"),
+    notice("03-04", "N1", "Moth", ["aa", "bb"]),
+    upload("03-05", "bob", "art", "bb", "c.png"),
+    upload("03-05", "bob", "art", "aa", "b.png"),
+    upload("03-05", "bob", "art", "aa", "a.png"),
+    upload("03-05", "bob", "art", "aa", "e.png"),
+    upload("03-05", "cat", "art", "cc", "f.png"),
+    removal("03-06", "ann", "art", name: "e.png"),
+    removal("03-06", "bob", "art", "cc", "f.png"),
+    staff_removal("03-06", "old"),
   ]
   expected = `{"date":"2026-03-06","hidden_files":[{"hash":"aa","claims":[{"notice":"N1",`
     + `"claimant":"Moth","stage":"noticed"}],"copies":[{"pack":"art","name":"a.png"},`
@@ -593,11 +571,11 @@ test "files that come back keep their order in the JSON report" with scenarios {
 
 test "a replacement brings back its own pack, and keeps the strike" with scenarios {
   lines = [
-    upload_line("03-02", "ann", "art", "aa", "title.png"),
-    upload_line("03-02", "ann", "art", "bb", "map.png"),
-    upload_line("03-02", "bob", "mix", "aa", "title.png"),
-    line("03-03", "notice", `"id":"N1","claimant":"Moth","files":["aa"]`),
-    upload_line("03-04", "ann", "art", "cc", "title.png", replace: "true"),
+    upload("03-02", "ann", "art", "aa", "title.png"),
+    upload("03-02", "ann", "art", "bb", "map.png"),
+    upload("03-02", "bob", "mix", "aa", "title.png"),
+    notice("03-03", "N1", "Moth", ["aa"]),
+    upload("03-04", "ann", "art", "cc", "title.png", replace: true),
   ]
   expected = """
     As of 2026-03-04
@@ -625,11 +603,11 @@ test "a replacement brings back its own pack, and keeps the strike" with scenari
 test "a replacement takes out every old version, and later notices strike for none of them"
     with scenarios {
   lines = [
-    upload_line("03-02", "ann", "fixes", "aa", "wide.ips"),
-    upload_line("03-02", "ann", "fixes", "bb", "wide.ips"),
-    upload_line("03-03", "ann", "fixes", "cc", "wide.ips", replace: "true"),
-    line("03-04", "notice", `"id":"N1","claimant":"Moth","files":["aa","bb"]`),
-    line("03-05", "notice", `"id":"N2","claimant":"Moth","files":["cc"]`),
+    upload("03-02", "ann", "fixes", "aa", "wide.ips"),
+    upload("03-02", "ann", "fixes", "bb", "wide.ips"),
+    upload("03-03", "ann", "fixes", "cc", "wide.ips", replace: true),
+    notice("03-04", "N1", "Moth", ["aa", "bb"]),
+    notice("03-05", "N2", "Moth", ["cc"]),
   ]
   expected = """
     As of 2026-03-05
@@ -658,10 +636,10 @@ test "a replacement takes out every old version, and later notices strike for no
 
 test "a copy under another name outlasts a replacement" with scenarios {
   lines = [
-    upload_line("03-02", "ann", "art", "aa", "title.png"),
-    upload_line("03-02", "ann", "art", "aa", "Title.png"),
-    line("03-03", "notice", `"id":"N1","claimant":"Moth","files":["aa"]`),
-    upload_line("03-04", "ann", "art", "bb", "title.png", replace: "true"),
+    upload("03-02", "ann", "art", "aa", "title.png"),
+    upload("03-02", "ann", "art", "aa", "Title.png"),
+    notice("03-03", "N1", "Moth", ["aa"]),
+    upload("03-04", "ann", "art", "bb", "title.png", replace: true),
   ]
   expected = `{"date":"2026-03-04","hidden_files":[{"hash":"aa","claims":[{"notice":"N1",`
     + `"claimant":"Moth","stage":"noticed"}],"copies":[{"pack":"art",`
@@ -673,13 +651,13 @@ test "a copy under another name outlasts a replacement" with scenarios {
 
 test "a replacement by a claimed file, even the same one, is an ordinary upload" with scenarios {
   lines = [
-    upload_line("03-02", "ann", "art", "aa", "title.png"),
-    upload_line("03-02", "ann", "art", "bb", "map.png"),
-    line("03-03", "notice", `"id":"N1","claimant":"Moth","files":["cc","bb"]`),
-    line("03-04", "counter_notice", `"notice":"N1","uploader":"ann","files":["bb"]`),
-    upload_line("03-05", "cat", "tunes", "dd", "theme.ogg"),
-    upload_line("03-05", "cat", "tunes", "CC", "theme.ogg", replace: "true"),
-    upload_line("03-06", "ann", "art", "bb", "map.png", replace: "true"),
+    upload("03-02", "ann", "art", "aa", "title.png"),
+    upload("03-02", "ann", "art", "bb", "map.png"),
+    notice("03-03", "N1", "Moth", ["cc", "bb"]),
+    counter_notice("03-04", "N1", "ann", ["bb"]),
+    upload("03-05", "cat", "tunes", "dd", "theme.ogg"),
+    upload("03-05", "cat", "tunes", "CC", "theme.ogg", replace: true),
+    upload("03-06", "ann", "art", "bb", "map.png", replace: true),
   ]
   expected = """
     As of 2026-03-06
@@ -709,12 +687,12 @@ test "a replacement by a claimed file, even the same one, is an ordinary upload"
 
 test "replacing nothing is a plain upload, and so is a replace of false" with scenarios {
   lines = [
-    upload_line("03-02", "ann", "art", "aa", "title.png", replace: "true"),
-    upload_line("03-02", "ann", "art", "bb", "map.png", replace: "true"),
-    upload_line("03-03", "ann", "art", "cc", "title.png", replace: "false"),
-    upload_line("03-03", "ann", "art", "dd", "map.png", replace: "true"),
-    upload_line("03-04", "ann", "art", "bb", "map.png", replace: "true"),
-    line("03-05", "notice", `"id":"N1","claimant":"Moth","files":["dd","cc","bb","aa"]`),
+    upload("03-02", "ann", "art", "aa", "title.png", replace: true),
+    upload("03-02", "ann", "art", "bb", "map.png", replace: true),
+    upload("03-03", "ann", "art", "cc", "title.png", replace: false),
+    upload("03-03", "ann", "art", "dd", "map.png", replace: true),
+    upload("03-04", "ann", "art", "bb", "map.png", replace: true),
+    notice("03-05", "N1", "Moth", ["dd", "cc", "bb", "aa"]),
   ]
   expected = """
     As of 2026-03-05
@@ -747,11 +725,11 @@ test "replacing nothing is a plain upload, and so is a replace of false" with sc
 
 test "someone who replaces their file in another's pack can still counter" with scenarios {
   lines = [
-    upload_line("03-02", "ann", "art", "aa", "title.png"),
-    upload_line("03-02", "bob", "art", "bb", "font.ttf"),
-    line("03-03", "notice", `"id":"N1","claimant":"Moth","files":["bb"]`),
-    upload_line("03-04", "bob", "art", "cc", "font.ttf", replace: "true"),
-    line("03-05", "counter_notice", `"notice":"N1","uploader":"bob","files":["bb"]`),
+    upload("03-02", "ann", "art", "aa", "title.png"),
+    upload("03-02", "bob", "art", "bb", "font.ttf"),
+    notice("03-03", "N1", "Moth", ["bb"]),
+    upload("03-04", "bob", "art", "cc", "font.ttf", replace: true),
+    counter_notice("03-05", "N1", "bob", ["bb"]),
   ]
   expected = """
     As of 2026-03-05
@@ -776,35 +754,33 @@ test "someone who replaces their file in another's pack can still counter" with 
 
 test "a replace of null is a mistake, even after the report's day" with scenarios {
   lines = [
-    upload_line("03-02", "ann", "art", "aa", "title.png"),
-    upload_line("03-05", "ann", "art", "bb", "title.png", replace: "null"),
+    upload("03-02", "ann", "art", "aa", "title.png"),
+    line(
+      "03-05",
+      "upload",
+      `"uploader":"ann","pack":"art","name":"title.png","hash":"bb","replace":null`,
+    ),
   ]
-  with_example(() => {
-    expect run_command("policy --on 2026-03-04", input: lines.join(""))
-      == refusal(1, `history: line 2: "replace": is null`)
-  })
+  expect_refusal(lines, `history: line 2: "replace": is null`)
 }
 
 test "a removal can't have replace" with scenarios {
   lines = [
-    upload_line("03-02", "ann", "art", "aa", "title.png"),
-    upload_line("03-02", "ann", "art", "bb", "map.png"),
+    upload("03-02", "ann", "art", "aa", "title.png"),
+    upload("03-02", "ann", "art", "bb", "map.png"),
     line("03-03", "removal", `"uploader":"ann","pack":"art","name":"title.png","replace":true`),
   ]
-  with_example(() => {
-    expect run_command("policy --on 2026-03-04", input: lines.join(""))
-      == refusal(1, `history: line 3: the name "replace" at column 88 isn't allowed here`)
-  })
+  expect_refusal(lines, `history: line 3: the name "replace" at column 88 isn't allowed here`)
 }
 
 test "a dismissal of the rest of a suit leaves its judgment in force" with scenarios {
   lines = [
-    upload_line("03-02", "ann", "art"),
-    upload_line("03-02", "bob", "music", "bb", "theme.ogg"),
-    line("03-03", "notice", `"id":"N1","claimant":"Moth","files":["aa","bb"]`),
-    line("03-04", "suit", `"notice":"N1"`),
-    line("03-10", "judgment", `"notice":"N1","files":["aa"]`),
-    line("03-11", "dismissal", `"notice":"N1"`),
+    upload("03-02", "ann", "art"),
+    upload("03-02", "bob", "music", "bb", "theme.ogg"),
+    notice("03-03", "N1", "Moth", ["aa", "bb"]),
+    suit("03-04", "N1"),
+    judgment("03-10", "N1", ["aa"]),
+    dismissal("03-11", "N1"),
   ]
   expected = """
     As of 2026-03-11
@@ -832,13 +808,13 @@ test "a dismissal of the rest of a suit leaves its judgment in force" with scena
 
 test "a notice's only claim, once upheld, ends by a dismissal that lists it" with scenarios {
   lines = [
-    upload_line("03-02", "ann", "art"),
-    line("03-03", "notice", `"id":"N1","claimant":"Moth","files":["aa"]`),
-    line("03-04", "judgment", `"notice":"N1"`),
-    line("03-05", "dismissal", `"notice":"N1"`),
-    upload_line("03-06", "cat", "mix"),
-    line("03-09", "dismissal", `"notice":"N1","files":["aa"]`),
-    upload_line("03-09", "dan", "mix", "aa", "logo.png"),
+    upload("03-02", "ann", "art"),
+    notice("03-03", "N1", "Moth", ["aa"]),
+    judgment("03-04", "N1"),
+    dismissal("03-05", "N1"),
+    upload("03-06", "cat", "mix"),
+    dismissal("03-09", "N1", ["aa"]),
+    upload("03-09", "dan", "mix", "aa", "logo.png"),
   ]
   expected = `{"date":"2026-03-09","hidden_files":[],"hidden_packs":[],"shown_packs":["art",`
     + `"mix"],"uploaders":[{"uploader":"ann","status":"warned","strikes":["N1"]},`
@@ -849,10 +825,7 @@ test "a notice's only claim, once upheld, ends by a dismissal that lists it" wit
 }
 
 test "a history with no events is refused" with scenarios {
-  with_example(() => {
-    expect run_command("policy --on 2026-03-04", input: each("", "\n  \n"))
-      == refusal(1, "history: there are no events")
-  })
+  expect_refusal([each("", "\n  \n")], "history: there are no events")
 }
 
 type Blank = space | tab | line_feed | carriage_return
@@ -875,7 +848,7 @@ test "a report is printed just if the history has an event, even one after its d
   is_piped: Bool,
   as_json: Bool,
 ) with scenarios {
-  event = if has_event { upload_line("03-02", "ann", "art") } else { "" }
+  event = if has_event { upload("03-02", "ann", "art") } else { "" }
   text = spelled(before) + event + spelled(after)
   command = "policy --on 2026-03-01" + if as_json { " --json" } else { "" }
   with_example(() => {
@@ -897,15 +870,11 @@ test "a report is printed just if the history has an event, even one after its d
 test "a counter notice's file that its notice didn't name is listed once, in its place"
     with scenarios {
   lines = [
-    upload_line("03-02", "ann", "art"),
-    upload_line("03-02", "bob", "music", "bb", "theme.ogg"),
-    line("03-03", "notice", `"id":"N1","claimant":"Moth","files":["aa","bb"]`),
-    line("03-04", "counter_notice", `"notice":"N1","uploader":"eve","files":["cc"]`),
-    line(
-      "03-05",
-      "counter_notice",
-      `"notice":"N1","uploader":"ann","files":["CC","aa","bb","abc","cc"]`,
-    ),
+    upload("03-02", "ann", "art"),
+    upload("03-02", "bob", "music", "bb", "theme.ogg"),
+    notice("03-03", "N1", "Moth", ["aa", "bb"]),
+    counter_notice("03-04", "N1", "eve", ["cc"]),
+    counter_notice("03-05", "N1", "ann", ["CC", "aa", "bb", "abc", "cc"]),
   ]
   expected = """
     As of 2026-03-05
@@ -939,14 +908,14 @@ test "a counter notice's file that its notice didn't name is listed once, in its
 
 test "a withdrawal's file that its notice didn't name is listed, whoever sent it" with scenarios {
   lines = [
-    upload_line("03-02", "ann", "art"),
-    upload_line("03-02", "bob", "music", "bb", "theme.ogg"),
-    line("03-03", "notice", `"id":"N1","claimant":"Moth","files":["aa","bb"]`),
-    upload_line("03-03", "cat", "fixes", "cc", "wide.ips"),
-    line("03-03", "notice", `"id":"N2","claimant":"Moth","files":["cc"]`),
-    line("03-04", "withdrawal", `"notice":"N1","claimant":"Moth","files":["cc"]`),
-    line("03-05", "withdrawal", `"notice":"N1","claimant":"Reed","files":["aa","dd"]`),
-    line("03-06", "withdrawal", `"notice":"N1","claimant":"Moth","files":["dd","bb"]`),
+    upload("03-02", "ann", "art"),
+    upload("03-02", "bob", "music", "bb", "theme.ogg"),
+    notice("03-03", "N1", "Moth", ["aa", "bb"]),
+    upload("03-03", "cat", "fixes", "cc", "wide.ips"),
+    notice("03-03", "N2", "Moth", ["cc"]),
+    withdrawal("03-04", "N1", "Moth", ["cc"]),
+    withdrawal("03-05", "N1", "Reed", ["aa", "dd"]),
+    withdrawal("03-06", "N1", "Moth", ["dd", "bb"]),
   ]
   expected = `{"date":"2026-03-06","hidden_files":[{"hash":"aa","claims":[{"notice":"N1",`
     + `"claimant":"Moth","stage":"noticed"}],"copies":[{"pack":"art","name":"title.png"}]},`
@@ -966,20 +935,18 @@ test "a withdrawal's file that its notice didn't name is listed, whoever sent it
 }
 
 test "a refusal names the field that is repeated or unknown" with scenarios {
-  uploaded = upload_line("03-02", "ann", "art")
+  uploaded = upload("03-02", "ann", "art")
   twice = line("03-03", "notice", `"type":"notice","id":"N1","claimant":"Moth","files":["aa"]`)
   commented = uploaded.replace("}", `,"comment":"redrawn"}`)
-  command = "policy --on 2026-03-04"
-  with_example(() => {
-    expect run_command(command, input: uploaded + twice)
-      == refusal(1, `history: line 2: "type": appears twice`)
-    expect run_command(command, input: commented)
-      == refusal(1, `history: line 1: the name "comment" at column 99 isn't allowed here`)
+  expect_refusal([uploaded, twice], `history: line 2: "type": appears twice`)
+  expect_refusal([commented], `history: line 1: the name "comment" at column 99 isn't allowed here`)
 
-    write_file("policy", "\{\n" + `"waiting_days":10,"comment":"","counting":"calendar_days"}`)
-    expect run_command(command, input: uploaded)
-      == refusal(1, `policy: line 2: the name "comment" at column 19 isn't allowed here`)
-  })
+  policy = "\{\n" + `"waiting_days":10,"comment":"","counting":"calendar_days"}`
+  expect_refusal(
+    [uploaded],
+    `policy: line 2: the name "comment" at column 19 isn't allowed here`,
+    policy,
+  )
 }
 
 // The policy's members, and then those of each kind of event.
@@ -1038,11 +1005,11 @@ test "any field too many is named, wherever it stands" (seed: u64) with scenario
 
 test "someone who doesn't own a pack replaces only their own uploads" with scenarios {
   lines = [
-    upload_line("03-02", "ann", "art"),
-    upload_line("03-02", "bob", "art", "bb"),
-    line("03-03", "notice", `"id":"N1","claimant":"Moth","files":["aa"]`),
-    upload_line("03-04", "bob", "art", "cc", "title.png", replace: "true"),
-    line("03-05", "notice", `"id":"N2","claimant":"Reed","files":["bb","cc"]`),
+    upload("03-02", "ann", "art"),
+    upload("03-02", "bob", "art", "bb"),
+    notice("03-03", "N1", "Moth", ["aa"]),
+    upload("03-04", "bob", "art", "cc", "title.png", replace: true),
+    notice("03-05", "N2", "Reed", ["bb", "cc"]),
   ]
   expected = """
     As of 2026-03-05
