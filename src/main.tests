@@ -15,12 +15,12 @@ pub fn refusal(exit_code: u8, message: Str) -> CommandResult {
 
 // Writes a policy with any `more` members, as JSON. Without them, a counter notice on March 4 ends
 // its claim on March 19.
-pub fn policy_with(more: [Str]) -> Text {
-  required = `"waiting_days":10,"counting":"business_days","strike_limit":2`
+pub fn policy_with(more: [Str], strike_limit: Int = 2) -> Text {
+  required = `"waiting_days":10,"counting":"business_days","strike_limit":` + "{strike_limit}"
   "\{" + required + more.map(member => ",{member}").join("") + "}"
 }
 
-fn expect_outcome(lines: [Text], options: Str, policy: Str, expected: CommandResult) {
+pub fn expect_outcome(lines: [Text], options: Str, policy: Str, expected: CommandResult) {
   with_example(() => {
     write_file("policy", policy)
     expect run_command("policy {options}", input: lines.join("")) == expected

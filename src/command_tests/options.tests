@@ -1,8 +1,8 @@
-// The command's options and its policy, and how it prints names.
+// The command's options, how it reads its files, and how it prints names.
 import time
-import server/scenarios { run_command, write_file }
+import server/scenarios { CommandResult, run_command, write_file }
 import ../main { expect_report, policy_with, refusal, with_example }
-import ./lines { notice, upload, withdrawal }
+import ./lines { judgment, notice, upload, withdrawal }
 
 test "without a history or a date, it reads standard input and reports on today" with scenarios {
   with_example(() => {
@@ -71,4 +71,40 @@ test "a name's stray spaces are shown" with scenarios {
       2026-03-05 withdrawal on "N1 " for aa: the sender isn't the notice's claimant
     """
   expect_report(lines, "--on 2026-03-05", expected)
+}
+
+test "a history file may have CR LF, blank lines, no last line end and either case" with scenarios {
+  lines = [
+    notice("03-02", "N1", "Moth", ["AA", "aa"]),
+    notice("03-02", "N2", "Reed", ["aa", "bb"]),
+    upload("03-03", "ann", "art", "aA", "title.png"),
+    upload("03-03", "bob", "music", "bb", "theme.ogg"),
+    judgment("03-04", "N2"),
+    withdrawal("03-05", "N2", "Reed"),
+  ]
+  expected = """
+    As of 2026-03-05
+
+    Hidden files:
+      aa: no return date
+        notice N1 from Moth: unanswered
+        in art as title.png
+
+    Hidden packs:
+      art: no return date (holds aa)
+
+    Packs that may be shown:
+      music
+
+    Uploaders:
+      ann: warned, 1 strike (N1)
+      bob: clear
+
+    Replies with no effect: none
+    """
+  with_example(() => {
+    write_file("policy", policy_with([]))
+    write_file("history", "\r\n" + lines.map(each => each.trim_end()).join("\r\n \r\n"))
+    expect run_command("policy history --on 2026-03-05") == CommandResult { stdout: "{expected}\n" }
+  })
 }

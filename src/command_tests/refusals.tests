@@ -2,8 +2,8 @@
 import json
 import random
 import server/scenarios { run_command, write_file }
-import ../main { expect_refusal, refusal, with_example }
-import ./lines { line, removal, upload }
+import ../main { expect_outcome, expect_refusal, policy_with, refusal, with_example }
+import ./lines { judgment, line, notice, removal, staff_removal, upload }
 
 test "bad input prints no report" with scenarios {
   with_example(() => {
@@ -162,4 +162,33 @@ test "any field too many is named, wherever it stands" (seed: u64) with scenario
         or outcome.stderr.contains(": {quoted.trim_chars(`"`)} isn't allowed here. Did you mean ")
     }
   })
+}
+
+test "a removal's hash of another length is a mistake, even after the report's day" with scenarios {
+  lines = [
+    upload("03-02", "ann", "art"),
+    notice("03-03", "N1", "Moth", ["aa"]),
+    staff_removal("03-09", "art", "aaaa"),
+  ]
+  message = "history: line 3: the hash aaaa has 4 digits, but the history's first hash has 2"
+  expect_refusal(lines, message)
+}
+
+test "a judgment can't list another notice's file" with scenarios {
+  lines = [
+    upload("03-02", "ann", "art"),
+    notice("03-03", "N1", "Moth", ["aa"]),
+    notice("03-03", "N2", "Reed", ["bb"]),
+    judgment("03-04", "N1", ["aa", "bb"]),
+  ]
+  expect_refusal(lines, "history: line 4: notice N1 doesn't name the file bb")
+}
+
+test "a history file that is missing is named" with scenarios {
+  expect_outcome(
+    [],
+    "missing.jsonl --on 2026-03-04",
+    policy_with([]),
+    refusal(2, `"missing.jsonl": no such file or folder`),
+  )
 }

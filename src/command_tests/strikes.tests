@@ -269,3 +269,41 @@ test "an upload that was taken out before a notice earns no strike" with scenari
     """
   expect_report(lines, "--on 2026-03-05", expected)
 }
+
+test "a policy that removes strikes keeps one while any claim that earned it is open"
+    with scenarios {
+  lines = [
+    upload("03-02", "ann", "art"),
+    upload("03-02", "bob", "music", "bb", "theme.ogg"),
+    upload("03-02", "cat", "fixes", "cc", "wide.ips"),
+    upload("03-02", "cat", "fixes", "aa", "old.png"),
+    notice("03-03", "N1", "Moth", ["aa", "bb", "cc"]),
+    counter_notice("03-04", "N1", "ann", ["aa"]),
+    suit("03-05", "N1", ["bb"]),
+    dismissal("03-18", "N1", ["bb"]),
+  ]
+  expected = """
+    As of 2026-03-19
+
+    Hidden files:
+      cc: no return date
+        notice N1 from Moth: unanswered
+        in fixes as wide.ips
+
+    Hidden packs:
+      fixes: no return date (holds cc)
+
+    Packs that may be shown:
+      art
+      music
+
+    Uploaders:
+      ann: clear
+      bob: clear
+      cat: warned, 1 strike (N1)
+
+    Replies with no effect: none
+    """
+  policy = policy_with([`"restoration_removes_strike":true`])
+  expect_report(lines, "--on 2026-03-19", expected, policy)
+}
