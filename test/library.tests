@@ -7,6 +7,8 @@ const example_policy: [u8] = embed "../example/policy.json"
 const example_history: [u8] = embed "../example/history.jsonl"
 const example_report: [u8] = embed "../example/report.txt"
 
+const ten_days = Policy { waiting_days: 10, counting: :calendar_days, strike_limit: 2 }
+
 fn march(number: Int) -> Date { Date.of(2026, 3, number) else panic("March has that day") }
 
 // This is the example in README.md.
@@ -28,7 +30,6 @@ test "a caller can replay a written history" {
 }
 
 test "a caller can record its own events, and ask about them" {
-  policy = Policy { waiting_days: 10, counting: :calendar_days, strike_limit: 2 }
   hash = Hash.read("AA") else panic("that's a hash")
   events: List<Event> = [
     Event {
@@ -40,10 +41,10 @@ test "a caller can record its own events, and ask about them" {
       action: :notice(Notice { id: "N1", claimant: "Studio", files: [hash] }),
     },
   ]
-  expect replay(policy, events, march(3)).hidden_files.map(file => file.hash) == [hash]
-  expect replay(policy, events, march(1)) fails takedowns.Mistake.out_of_order(_, _)
+  expect replay(ten_days, events, march(3)).hidden_files.map(file => file.hash) == [hash]
+  expect replay(ten_days, events, march(1)) fails takedowns.Mistake.out_of_order(_, _)
 
-  var archive = Archive.new(policy)
+  var archive = Archive.new(ten_days)
   for event in events { archive.record(event) }
   expect archive.is_file_hidden(hash) and archive.is_pack_hidden("art")
   expect takedowns.file_visibility(archive, hash) == :hidden_indefinitely
@@ -52,27 +53,25 @@ test "a caller can record its own events, and ask about them" {
 }
 
 test "a caller can take files out of a pack" {
-  policy = Policy { waiting_days: 10, counting: :calendar_days, strike_limit: 2 }
   actions: List<takedowns.Action> = [
     :upload(Upload { uploader: "ann", pack: "art", name: "", hash: "aa" }),
     :removal(Removal { uploader: "bob", pack: "art", name: "" }),
     :staff_removal(StaffRemoval { pack: "art", hash: "aa" }),
   ]
-  report = replay(policy, actions.map(action => Event { date: march(1), action }), march(1))
+  report = replay(ten_days, actions.map(action => Event { date: march(1), action }), march(1))
   expect report.shown_packs.is_empty() and report.empty_packs == [takedowns.Pack("art")]
   expect json.encode(report).ends_with(
     `[{"date":"2026-03-01","uploader":"bob","pack":"art","name":"","reason":"not_theirs"}]}`
   )
 }
 
-test "a caller can replace a file, and one who doesn't writes the same JSON as before" {
-  policy = Policy { waiting_days: 10, counting: :calendar_days, strike_limit: 2 }
+test "a caller can replace a file, and an upload's JSON has replace only if it's true" {
   first = Upload { uploader: "ann", pack: "art", name: "", hash: "aa" }
   actions: List<takedowns.Action> = [
     :upload(first),
     :upload(Upload { ..first, hash: "bb", replace: true }),
   ]
-  var archive = Archive.new(policy)
+  var archive = Archive.new(ten_days)
   for action in actions { archive.record(Event { date: march(1), action }) }
   expect archive.packs["art"].files() == [Hash("bb")]
   expect json.encode(actions)
@@ -87,7 +86,7 @@ fn may_show(archive: Archive, hash: Hash, asks_when: Bool) -> Bool fails takedow
 }
 
 test "a question about a hash of another length is refused" {
-  var archive = Archive.new(Policy { waiting_days: 10, counting: :calendar_days, strike_limit: 2 })
+  var archive = Archive.new(ten_days)
   archive.record(Event {
     date: march(1),
     action: :notice(Notice { id: "N1", claimant: "Studio", files: ["aa"] }),

@@ -2,9 +2,7 @@
 # Taking 80,000 files out of one pack mustn't cost its uploads times its removals, however they're
 # named, and whoever asks. Nor must replacing them. So each history is timed against one with as many
 # lines, all plain uploads.
-import json
-import os
-import subprocess
+from harness import as_lines, event, run_json, write_history, write_policy
 
 COUNT = 80_000
 MOST_TIMES_SLOWER = 5
@@ -12,16 +10,16 @@ EACH = range(COUNT)
 
 
 def upload(n, **fields):
-    return dict(type="upload", uploader="bob", pack="art", name=f"f{n}", hash=f"{n:064x}") | fields
+    return event(2, "upload", uploader="bob", pack="art", name=f"f{n}", hash=f"{n:064x}") | fields
 
 
 def removal(sender, of={}, by=()):
-    who = dict(type="removal", uploader=sender) if sender else dict(type="staff_removal")
+    who = event(2, "removal", uploader=sender) if sender else event(2, "staff_removal")
     return who | dict(pack="art") | {part: of[part] for part in by}
 
 
 def notice(n):
-    return dict(type="notice", id=f"n{n}", claimant="Studio", files=[FILE])
+    return event(2, "notice", id=f"n{n}", claimant="Studio", files=[FILE])
 
 
 FILE = upload(0)["hash"]
@@ -63,23 +61,17 @@ def cases():
     yield "the same file replaced between notices", between, 0, COUNT
 
 
-def run(events):
-    with open("history.jsonl", "w") as file:
-        file.writelines(json.dumps(dict(date="2026-03-02") | event) + "\n" for event in [FIRST] + events)
-    command = [os.environ["PROGRAM"], "policy.json", "history.jsonl", "--json", "--on", "2026-03-02"]
-    before = os.times()
-    output = subprocess.run(command, check=True, stdout=subprocess.PIPE, timeout=120).stdout
-    after = os.times()
-    seconds = after.children_user + after.children_system - before.children_user - before.children_system
-    return json.loads(output), seconds / len(events)
+# Returns the report, and the CPU time for each event.
+def replay(events):
+    write_history(as_lines([FIRST] + events))
+    report, seconds = run_json(2)
+    return report, seconds / len(events)
 
 
-with open("policy.json", "w") as policy:
-    policy.write('{"waiting_days":10,"counting":"calendar_days","strike_limit":3}')
-
-_, upload_time = run([upload(n) for n in range(2 * COUNT)])
+write_policy()
+_, upload_time = replay([upload(n) for n in range(2 * COUNT)])
 for name, events, ignored, strikes in cases():
-    report, line_time = run(events)
+    report, line_time = replay(events)
     print(f"{name}: {line_time / upload_time:.1f} times as long")
     assert len(report.get("ignored_removals", [])) == ignored, name
     assert sum(len(each["strikes"]) for each in report["uploaders"]) == strikes, name
