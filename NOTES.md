@@ -33,19 +33,21 @@
 - Events on the same day take effect in the order that they are listed. A wait runs out at the start
   of its return day, before any of them.
 - A dismissal cuts a wait short. The wait is for going to court, which the claimant has then done.
+- Every upload is judged, even a repeat into the same pack under the same name. One made while a
+  claim had ended never counts under it, even if a suit or a judgment reopens it.
+- Each claim is judged alone, so a later notice strikes everyone whose upload still stands.
 - Strikes never expire with age.
 - A suspended uploader's uploads and counter notices still count. Suspension is only reported, and
   is lifted when the strikes fall below the limit.
 
 ### Packs
 
-- Anyone may add to a pack. Its owner stays its owner even once it's empty.
-- A pack can't hold another pack. The archive has to list each file inside a nested bundle as an
-  upload, and to use one hash function throughout, or a claim can't follow the file there. A hash
-  from another function of the same length can't be noticed.
+- A pack holds a file under a name while any upload of it there under that name stands.
+- A pack keeps its owner for good, even once it's empty.
 - Without `"replace": true`, a new file under an old name is added beside the old file, and a
   removal by that name alone matches both.
-- A replacement by the same hash is an ordinary upload too.
+- After taking out the old versions, if there are any, a replacement is an ordinary upload, even of
+  the same hash. It's never listed as a removal with no effect.
 - A removal that takes out the sender's own uploads has had an effect, even if other people's
   matching uploads stay. One that names a file or a name that the pack never had is no mistake.
 - A pack that the history never mentions isn't hidden, and nor is such a file, if its hash has the
@@ -56,13 +58,29 @@
 - The names of notices, packs, uploaders and claimants are compared exactly, so `Ann` and `ann` have
   separate strikes. A removal or a replacement compares a file's name exactly too, and an empty
   `name` matches only an empty name.
-- A counter notice whose wait would run past the year 9999 is a mistake whoever sent it, and
-  whatever files it lists.
-- An entry in `files` that is empty or isn't hexadecimal is no hash at all, so it's a mistake even
-  in a counter notice or a withdrawal.
+- Each of these is a mistake, even after the `--on` day:
+  - a date out of order;
+  - a repeated or unknown notice;
+  - a file in a suit, a judgment or a dismissal that its notice didn't name;
+  - a removal from a pack that no earlier upload named;
+  - a hash in an upload, a notice or a removal of another length than the history's first;
+  - a counter notice whose wait would run past the year 9999, whoever sent it and whatever it lists;
+  - an entry in `files` that is empty or isn't hexadecimal, in any kind of event;
+  - a `replace` that isn't an upload's `true` or `false`;
+  - an unknown, repeated or null field.
+- A refusal names an unknown or repeated field, in the history or the policy.
+- Blank lines are skipped. A history whose events are all after the `--on` day still gets a report.
 
 ### The report
 
+- A file that a counter notice or a withdrawal lists, but its notice didn't name, is listed once as
+  having no effect, even if its hash has another length. Its reason is `not_in_notice`, before any
+  other, and the reply's other files are handled as usual.
+- A removal has no effect because nothing in the pack matches (`nothing_matches`), or because only
+  other people's uploads do (`not_theirs`).
+- A pack that holds nothing is listed only as empty. The lists of empty packs (`empty_packs`) and of
+  removals with no effect (`ignored_removals`) are left out when they're empty. The JSON report
+  leaves out a `return_day` if there's none yet.
 - A hidden file lists only the copies still held, and stays listed even with none. An uploader stays
   listed after their uploads are taken out.
 - Packs, their files and the files' names keep the order of their first uploads, even after leaving
@@ -70,4 +88,5 @@
   file before.
 - When someone who doesn't own a pack replaces a file, the report doesn't remark on other people's
   uploads that stay under that name.
-- The text report prints control characters in names as U+FFFD. The JSON report keeps them.
+- The text report prints control characters in names as U+FFFD. When it quotes a name for a space
+  (U+0020) at either end, it uses double quotes and escapes nothing.
